@@ -1,0 +1,92 @@
+// A tank's table, which turns a depth into barrels.
+import ./units { Barrels, Depth, Volume }
+
+pub data Row { depth: Depth, barrels: Volume }
+
+// The first row is the empty tank, and the last is the full one.
+pub type TankTable { pub readonly rows: List<Row> }
+  claim @rows.size >= 2 and @rows[0].depth == 0 and @rows[0].barrels == 0
+  claim every i in 0..@rows.size {
+    every j in 0..i { rises(@rows[j], @rows[i]) }
+  }
+
+// What the tape showed: the top of the liquid, and the top of the water that lies under the oil.
+pub data Reading { depth: Depth, water_depth: Depth } where water_depth <= depth
+
+pub data Contents { oil: Volume, water: Volume }
+
+fn rises(lower: Row, upper: Row) -> Bool {
+  lower.depth < upper.depth and lower.barrels < upper.barrels
+}
+
+// Returns none unless the depths and the barrels both rise. The row for an empty tank is optional.
+pub fn TankTable.of(given: [Row]) -> TankTable? {
+  empty = Row { depth: 0, barrels: 0 }
+  var rows: List<Row> = [empty]
+  for at, row in given {
+    invariant rows.size >= 1 and rows[0] == empty
+    invariant every i in 0..rows.size {
+      every j in 0..i { rises(rows[j], rows[i]) }
+    }
+
+    if at == 0 and row == empty { continue }
+    if not rises(rows[rows.size - 1], row) { return none }
+    rows.push(row)
+  }
+
+  if rows.size < 2 { none } else { TankTable { rows } }
+}
+
+pub fn TankTable.top(self) -> Row { @rows[@rows.size - 1] }
+
+// Follows a straight line between two rows, to the nearest hundredth of a barrel.
+fn interpolate(lower: Row, upper: Row, depth: Depth) -> Volume {
+  require rises(lower, upper), lower.depth <= depth <= upper.depth
+  claim lower.barrels <= result <= upper.barrels
+  claim if depth == upper.depth { result == upper.barrels }
+
+  height = upper.depth - lower.depth
+  held = (upper.barrels - lower.barrels).units
+  lower.barrels + Barrels.units((held * (depth - lower.depth) + height / 2) / height)
+}
+
+pub fn TankTable.barrels_at(self, depth: Depth) -> Volume {
+  require depth <= @top().depth
+  claim every row in @rows {
+    if row.depth == depth { result == row.barrels }
+  }
+
+  claim every row in @rows {
+    if row.depth <= depth { row.barrels <= result }
+  }
+
+  claim every row in @rows {
+    if row.depth >= depth { row.barrels >= result }
+  }
+
+  above = @rows.partition_point(row => row.depth < depth)
+  if above == 0 { 0 } else { interpolate(@rows[above - 1], @rows[above], depth) }
+}
+
+// A deeper reading never means fewer barrels.
+pub proof fn deeper_holds_more(tank: TankTable, shallow: Depth, deep: Depth) {
+  require shallow <= deep <= tank.top().depth
+  claim tank.barrels_at(shallow) <= tank.barrels_at(deep)
+}
+
+// Returns none if the reading is above the top of the table. The water is looked up by itself,
+// since an inch at the bottom of a tank needn't hold as much as an inch at the top.
+pub fn TankTable.contents(self, reading: Reading) -> Contents? {
+  claim (result is none) == (reading.depth > @top().depth)
+  claim if result is some(held) {
+    held.water == @barrels_at(reading.water_depth)
+      and held.oil + held.water == @barrels_at(reading.depth)
+  }
+
+  // A tank that holds only water has no oil.
+  claim if result is some(held) and reading.water_depth == reading.depth { held.oil == 0 }
+
+  if reading.depth > @top().depth { return none }
+  water = @barrels_at(reading.water_depth)
+  Contents { oil: @barrels_at(reading.depth) - water, water }
+}
