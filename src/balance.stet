@@ -2,6 +2,8 @@
 // and a stock is the oil in each tank. The spec functions count in hundredths of a barrel.
 import ./units { Barrels, Time, Volume }
 
+part balance_proofs
+
 pub type Kind = pickup | known_loss | transfer(to: Size)
 
 // Oil that someone wrote down as leaving a tank.
