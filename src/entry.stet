@@ -1,0 +1,98 @@
+// One line of the book, read by itself. book.stet checks the lines against each other.
+import ./tank_table { Reading, Row, TankTable }
+import ./units { Depth, Time, Volume }
+
+pub type Entry =
+  | tank(name: Text, tank_table: TankTable)
+  | gauge(Gauge)
+  | ticket(at: Time, number: Text, tank: Text, barrels: Volume)
+  | transfer(at: Time, from: Text, to: Text, barrels: Volume)
+  | loss(at: Time, tank: Text, barrels: Volume)
+
+// One visit to the tanks.
+pub data Gauge { at: Time, readings: Map<Text, Reading> }
+
+// Why an entry can't go in the book, in words for the person who wrote it.
+pub data Refusal { reason: Text }
+
+pub fn refusal(take reason: Text) -> Refusal { Refusal { reason } }
+
+table usage(kind: Str) -> Str? {
+  "tank"     => "tank NAME DEPTH=BARRELS..."
+  "gauge"    => "gauge TIME TANK=DEPTH,WATER..."
+  "ticket"   => "ticket TIME NUMBER TANK BARRELS"
+  "transfer" => "transfer TIME FROM TO BARRELS"
+  "loss"     => "loss TIME TANK BARRELS"
+  else       => none
+}
+
+pub fn parse(words: [Str]) -> Entry {
+  require not words.is_empty()
+
+  match words {
+    ["tank", tank, _, ..] => :tank(name(tank), table_of(words[2..]))
+    ["gauge", at, _, ..] => :gauge(gauge(time(at), words[2..]))
+    ["ticket", at, number, tank, amount] =>
+      :ticket(time(at), name(number), name(tank), barrels(amount))
+    ["transfer", at, from, to, amount] => :transfer(time(at), name(from), name(to), barrels(amount))
+    ["loss", at, tank, amount] => :loss(time(at), name(tank), barrels(amount))
+    else => {
+      expected = usage(words[0]) else fail refusal("'{words[0]}' isn't a kind of entry")
+      fail refusal("expected {expected}")
+    }
+  }
+}
+
+fn table_of(words: [Str]) -> TankTable {
+  rows = words.map(word => {
+    (row_depth, some(row_barrels)) =
+      word.cut('=') else fail refusal("'{word}' isn't a row of a table, such as 15ft=210")
+
+    Row { depth: depth(row_depth), barrels: barrels(row_barrels) }
+  })
+
+  TankTable.of(rows) else fail refusal("a table's depths and barrels must both rise from 0in=0")
+}
+
+fn gauge(at: Time, words: [Str]) -> Gauge {
+  var readings = Map<Text, Reading>()
+  for word in words {
+    (tank, reading) = tank_reading(word)
+    if readings.has(tank) { fail refusal("tank {tank} is measured twice") }
+    readings[tank] = reading
+  }
+
+  Gauge { at, readings }
+}
+
+// The water has no default, since water that was left out would count as oil.
+fn tank_reading(word: Str) -> (Text, Reading) {
+  (tank, depths) = word.cut('=')
+  (liquid, some(water)) = (depths else "").cut(',')
+    else fail refusal("'{word}' isn't a tank's depth and bottom water, such as north=5ft3in,4in")
+
+  if depth(water) > depth(liquid) { fail refusal("the water in '{word}' is above the liquid") }
+  (name(tank), Reading { depth: depth(liquid), water_depth: depth(water) })
+}
+
+// Capitals are ignored, so that ticket A17 can't be entered again as a17.
+fn name(word: Str) -> Text {
+  if word.is_empty() or not word.bytes.all(c => c.is_letter() or c.is_digit() or c is '-' | '_') {
+    fail refusal("'{word}' isn't a name, which has only letters, digits, - and _")
+  }
+
+  word.lower_ascii()
+}
+
+fn time(word: Str) -> Time {
+  Time.parse(word) else fail refusal("'{word}' isn't a time, such as 2027-01-05T07:30")
+}
+
+fn depth(word: Str) -> Depth {
+  units.parse_depth(word)
+    else fail refusal("'{word}' isn't a depth, such as 4in, 5ft3.25in or 5ft3-1/4in")
+}
+
+fn barrels(word: Str) -> Volume {
+  units.parse_volume(word) else fail refusal("'{word}' isn't a number of barrels, such as 160.25")
+}
