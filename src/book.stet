@@ -1,0 +1,189 @@
+// The whole book, with its entries checked against each other. They may be written in any order.
+import ./balance { Kind, Movement }
+import ./entry { Entry, Gauge, Refusal, refusal }
+import ./tank_table { Reading, TankTable }
+import ./units { Time, Volume, depth_text }
+
+pub data Tank { name: Text, tank_table: TankTable }
+
+// Each list has an item for each tank. One that was left out has no reading, and holds nothing.
+pub data Measurement { at: Time, readings: List<Reading?>, oil: List<Volume>, water: List<Volume> }
+
+pub data Book { tanks: List<Tank>, measurements: List<Measurement>, movements: List<Movement> }
+  where every i in 1..measurements.size { measurements[i - 1].at < measurements[i].at }
+
+pub data BadLine { number: Int, reason: Text }
+
+data Line { number: Int, entry: Entry }
+
+// Fails with a line that's wrong. No entry is ever skipped, since the totals would then be wrong.
+pub fn parse(text: Str) -> Book {
+  lines = read_lines(text)
+  tanks = read_tanks(lines)
+  measurements = read_measurements(lines, tanks)
+  movements = read_movements(lines, tanks, measurements)
+  Book { tanks, measurements, movements }
+}
+
+fn on_line<T>(number: Int, work: fn() -> T fails Refusal) -> T {
+  work() catch e { fail BadLine { number, reason: e.reason } }
+}
+
+fn read_lines(text: Str) -> List<Line> {
+  var lines = List<Line>()
+  for index, line in text.trim_prefix("\u{feff}").lines() {
+    (before_comment, _) = line.cut('#')
+    words = before_comment.words().list()
+    if words.is_empty() { continue }
+    lines.push(Line { number: index + 1, entry: on_line(index + 1, () => entry.parse(words)) })
+  }
+
+  lines
+}
+
+fn read_tanks(lines: [Line]) -> List<Tank> {
+  var tanks = List<Tank>()
+  for line in lines {
+    :tank(name, tank_table) = line.entry else continue
+    if tanks.any(tank => tank.name == name) {
+      fail BadLine { number: line.number, reason: "there's already a tank named {name}" }
+    }
+
+    tanks.push(Tank { name, tank_table })
+  }
+
+  tanks
+}
+
+fn find_tank(tanks: [Tank], name: Str) -> Size {
+  tanks.find_where(tank => tank.name == name) else fail refusal("there's no tank named {name}")
+}
+
+fn read_measurements(lines: [Line], tanks: [Tank]) -> List<Measurement> {
+  var numbered = List<(Int, Measurement)>()
+  for line in lines {
+    :gauge(gauge) = line.entry else continue
+    numbered.push((line.number, on_line(line.number, () => measure(gauge, tanks))))
+  }
+
+  numbered.sort_by_int(((_, measurement)) => measurement.at.minutes)
+  for i in 1..numbered.size {
+    (earlier_line, earlier) = numbered[i - 1]
+    (later_line, later) = numbered[i]
+    on_line(max(earlier_line, later_line), () => check_follows(earlier, later, tanks))
+  }
+
+  numbered.map(((_, measurement)) => measurement)
+}
+
+fn measure(gauge: Gauge, tanks: [Tank]) -> Measurement {
+  var readings = List<Reading?>.filled(tanks.size, none)
+  var oil = List.filled(tanks.size, Volume(0)), water = List.filled(tanks.size, Volume(0))
+  for name, reading in gauge.readings {
+    tank = find_tank(tanks, name)
+    contents = tanks[tank].tank_table.contents(reading) else fail refusal(
+      "tank {name}'s table ends at {depth_text(tanks[tank].tank_table.top().depth)}"
+    )
+
+    readings[tank] = reading
+    oil[tank] = contents.oil
+    water[tank] = contents.water
+  }
+
+  Measurement { at: gauge.at, readings, oil, water }
+}
+
+// A tank joins and leaves the measurements with no oil in it. Otherwise forgetting it once would
+// show its oil as lost, and then as produced.
+fn check_follows(earlier: Measurement, later: Measurement, tanks: [Tank]) {
+  if earlier.at == later.at {
+    fail refusal("the tanks were already measured at {later.at}")
+  }
+
+  for (one, other) in [(earlier, later), (later, earlier)] {
+    for at, tank in tanks {
+      if one.oil[at] > 0 and other.readings[at] is none {
+        fail refusal(
+          "tank {tank.name} has oil at {one.at}, so it must be measured at {other.at} too"
+        )
+      }
+    }
+  }
+}
+
+fn read_movements(lines: [Line], tanks: [Tank], measurements: [Measurement]) -> List<Movement> {
+  var ticket_lines = Map<Text, Int>(), movement_lines = Map<Movement, Int>()
+  for line in lines {
+    on_line(line.number, () => {
+      if line.entry is :ticket(_, number, _, _) {
+        if ticket_lines.get(number) is some(first) {
+          fail refusal("ticket {number} is already on line {first}")
+        }
+
+        ticket_lines[number] = line.number
+      }
+
+      movement = movement_in(line.entry, tanks) else return
+      if movement_lines.get(movement) is some(first) {
+        fail refusal("line {first} already has the same time, tank and barrels")
+      }
+
+      check_movement(movement, tanks, measurements)
+      movement_lines[movement] = line.number
+    })
+  }
+
+  movement_lines.keys()
+}
+
+fn movement_in(written: Entry, tanks: [Tank]) -> Movement? {
+  match written {
+    :ticket(at, _, tank, barrels) => Movement {
+      at,
+      tank: find_tank(tanks, tank),
+      barrels,
+      kind: :pickup,
+    }
+    :loss(at, tank, barrels) => Movement {
+      at,
+      tank: find_tank(tanks, tank),
+      barrels,
+      kind: :known_loss,
+    }
+    :transfer(at, from, to, barrels) => Movement {
+      at,
+      tank: find_tank(tanks, from),
+      barrels,
+      kind: :transfer(find_tank(tanks, to)),
+    }
+    :tank(_, _) | :gauge(_) => none
+  }
+}
+
+fn check_movement(movement: Movement, tanks: [Tank], measurements: [Measurement]) {
+  next = measurements.partition_point(measurement => measurement.at < movement.at)
+  if next == 0 {
+    fail refusal("the tanks weren't measured before {movement.at}")
+  }
+
+  around = measurements[next - 1..].first_items(2)
+  check_is_measured(movement.tank, tanks, around)
+
+  from = tanks[movement.tank]
+  match movement.kind {
+    :pickup => if movement.barrels > from.tank_table.top().barrels {
+      fail refusal("tank {from.name} holds only {from.tank_table.top().barrels} barrels")
+    }
+    :transfer(to) => {
+      if to == movement.tank { fail refusal("a transfer needs two different tanks") }
+      check_is_measured(to, tanks, around)
+    }
+    :known_loss => {}
+  }
+}
+
+fn check_is_measured(tank: Size, tanks: [Tank], measurements: [Measurement]) {
+  if measurements.first_where(measurement => measurement.readings[tank] is none) is some(without) {
+    fail refusal("tank {tanks[tank].name} wasn't measured at {without.at}")
+  }
+}

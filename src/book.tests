@@ -1,0 +1,61 @@
+const opening = """
+  tank north 10ft=120
+  tank south 10ft=240
+  gauge 2027-01-01T07:00 north=5ft,4in
+
+  """
+
+// What's wrong with the book when these lines are added to it, from line 4 on.
+fn problem(added: Str) -> Text {
+  _ = parse(opening + added) catch e { return "{e.number}: {e.reason}" }
+  "none"
+}
+
+test "entries may come in any order, with comments and Windows line endings" {
+  lines = [
+    "\u{feff}ticket 2027-01-01T12:00 17 north 30  # Plains, driver Ray",
+    "gauge 2027-01-02T07:00 north=3ft,6in",
+    "",
+    "# The opening stock",
+    "gauge 2027-01-01T07:00 north=5ft,4in",
+    "tank north 10ft=120",
+  ]
+
+  book = parse(lines.join("\r\n"))
+  expect book.measurements.map(each => (each.oil[0], each.water[0])) == [(56, 4), (30, 6)]
+  expect book.movements.map(each => (each.tank, each.barrels, each.kind)) == [(0, 30, :pickup)]
+}
+
+expect parse("").measurements.is_empty()
+
+test problem {
+  "\nsale 1"                                 => "5: 'sale' isn't a kind of entry"
+  "tank North 1ft=1"                         => "4: there's already a tank named north"
+  "gauge 2027-01-02T07:00 east=1ft,0in"      => "4: there's no tank named east"
+  "gauge 2027-01-02T07:00 north=10ft1in,0in" => "4: tank north's table ends at 10ft0in"
+  "gauge 2027-01-01T07:00 north=5ft,4in"     => "4: the tanks were already measured at 2027-01-01T07:00"
+  "ticket 2027-01-01T07:00 1 north 9"        => "4: the tanks weren't measured before 2027-01-01T07:00"
+  "ticket 2027-01-01T07:01 1 north 120"      => "none"
+  "ticket 2027-01-01T07:01 1 north 120.01"   => "4: tank north holds only 120.00 barrels"
+  "ticket 2027-01-01T08:00 1 south 9"        => "4: tank south wasn't measured at 2027-01-01T07:00"
+  "transfer 2027-01-01T08:00 north south 9"  => "4: tank south wasn't measured at 2027-01-01T07:00"
+  "transfer 2027-01-01T08:00 north north 9"  => "4: a transfer needs two different tanks"
+}
+
+test "a pickup can't be entered twice" {
+  ticket = "ticket 2027-01-01T08:00 A17 north 9\n"
+  expect problem(ticket + "ticket 2027-01-03T08:00 a17 north 8")
+    == "5: ticket a17 is already on line 4"
+  expect problem(ticket + "ticket 2027-01-01T08:00 A71 north 9")
+    == "5: line 4 already has the same time, tank and barrels"
+}
+
+test "a tank joins and leaves the measurements only when it has no oil" {
+  expect problem("gauge 2027-01-02T07:00 south=0in,0in")
+    == "4: tank north has oil at 2027-01-01T07:00, so it must be measured at 2027-01-02T07:00 too"
+  expect problem("gauge 2027-01-02T07:00 north=5ft,4in south=1ft,0in")
+    == "4: tank south has oil at 2027-01-02T07:00, so it must be measured at 2027-01-01T07:00 too"
+  expect problem(
+    "gauge 2027-01-02T07:00 north=4in,4in south=0in,0in\ngauge 2027-01-03T07:00 south=1ft,0in"
+  ) == "none"
+}
