@@ -150,3 +150,21 @@ pub fn settle(opening: [Volume], closing: [Volume], movements: [Movement]) -> Ba
     closing: closing.sum(),
   }
 }
+
+// The balance over two intervals, of which the second begins where the first ends.
+pub fn Balance.followed_by(self, next: Balance) -> Balance {
+  require @closing == next.opening
+  claim result.opening == @opening and result.closing == next.closing
+  claim result.production == @production + next.production
+  claim result.picked_up == @picked_up + next.picked_up
+  claim result.known_loss == @known_loss + next.known_loss
+
+  Balance {
+    opening: @opening,
+    production: @production + next.production,
+    picked_up: @picked_up + next.picked_up,
+    known_loss: @known_loss + next.known_loss,
+    unexplained_loss: @unexplained_loss + next.unexplained_loss,
+    closing: next.closing,
+  }
+}

@@ -1,0 +1,90 @@
+// The production record. It's worked out afresh from the book on each run and never saved, which is
+// how a late ticket corrects the past.
+import ./balance { Balance, Movement }
+import ./book { Book, Measurement }
+import ./units { Time }
+
+part ledger_proofs
+
+// From one measurement to the next.
+pub data Interval { start: Time, end: Time, balance: Balance }
+
+// What happens in the same minute as a measurement counts as before it.
+pub fn happened_between(at: Time, start: Time, end: Time) -> Bool {
+  claim result == (start.minutes < at.minutes <= end.minutes)
+
+  start < at <= end
+}
+
+fn movements_between(movements: [Movement], start: Time, end: Time) -> List<Movement> {
+  claim result == during(movements, start, end)
+
+  movements.filter(movement => happened_between(movement.at, start, end))
+}
+
+fn balance_between(earlier: Measurement, later: Measurement, movements: [Movement]) -> Balance {
+  claim result.opening == earlier.oil.sum() and result.closing == later.oil.sum()
+  claim result.picked_up.units == pickups_between(movements, earlier.at, later.at)
+  claim result.known_loss.units
+    == balance.total_of(during(movements, earlier.at, later.at), :known_loss)
+
+  balance.settle(earlier.oil, later.oil, movements_between(movements, earlier.at, later.at))
+}
+
+pub fn intervals(book: Book) -> List<Interval> {
+  spec measured = book.measurements
+  claim result.size == max(measured.size - 1, 0)
+  claim every i, interval in result {
+    interval.start == measured[i].at
+      and interval.end == measured[i + 1].at
+      and interval.balance == balance_between(measured[i], measured[i + 1], book.movements)
+  }
+
+  // No pickup between the first measurement and the last is left out, or counted twice.
+  claim if measured.size > 0 {
+    result.sum(interval => interval.balance.picked_up.units)
+      == pickups_between(book.movements, measured[0].at, measured[measured.size - 1].at)
+  }
+
+  if book.measurements.is_empty() { return [] }
+  var record = List<Interval>()
+  for i in 1..book.measurements.size {
+    invariant record.size == i - 1
+    invariant measured[0].at.minutes <= measured[i - 1].at.minutes
+    invariant every j, interval in record {
+      interval.start == measured[j].at
+        and interval.end == measured[j + 1].at
+        and interval.balance == balance_between(measured[j], measured[j + 1], book.movements)
+    }
+
+    invariant record.sum(interval => interval.balance.picked_up.units)
+      == pickups_between(book.movements, measured[0].at, measured[i - 1].at)
+
+    earlier = book.measurements[i - 1]
+    later = book.measurements[i]
+    proof pickups_add_up(book.movements, measured[0].at, earlier.at, later.at)
+    record.push(Interval {
+      start: earlier.at,
+      end: later.at,
+      balance: balance_between(earlier, later, book.movements),
+    })
+  }
+
+  record
+}
+
+// The balance over a run of intervals, or none if there are none.
+pub fn total(record: [Interval]) -> Balance? {
+  claim (result is none) == record.is_empty()
+  claim if result is some(all) {
+    all.opening == record[0].balance.opening
+      and all.closing == record[record.size - 1].balance.closing
+      and all.production == record.sum(interval => interval.balance.production)
+      and all.picked_up == record.sum(interval => interval.balance.picked_up)
+      and all.known_loss == record.sum(interval => interval.balance.known_loss)
+  }
+
+  var sum = (try record.first()).balance
+  for i in 1..record.size { sum = sum.followed_by(record[i].balance) }
+  sum
+}
