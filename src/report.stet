@@ -1,0 +1,53 @@
+// The production record, as tables.
+import time { Date }
+import unicode { Align }
+import ./balance { Balance }
+import ./ledger { Interval }
+
+// The intervals that end on these dates. Either end may be open.
+pub data Period { from: Date?, to: Date? }
+
+fn Period.has(self, date: Date) -> Bool { (@from else date) <= date <= (@to else date) }
+
+pub fn text(record: [Interval], period: Period) -> Text {
+  shown = record.filter(interval => period.has(interval.end.date()))
+  all = ledger.total(shown) else return "No interval between two measurements to show.\n"
+  "Barrels of oil since {shown[0].start}\n" + balance_table(shown, all)
+}
+
+fn balance_table(record: [Interval], all: Balance) -> Text {
+  var rows: List<List<Text>> = [
+    ["Measured", "Opening", "Produced", "Picked up", "Known loss", "Unexplained", "Closing"],
+  ]
+
+  for interval in record { rows.push(balance_row("{interval.end}", interval.balance)) }
+  rows.push(balance_row("Total", all))
+  number_table(rows)
+}
+
+fn balance_row(label: Str, oil: Balance) -> List<Text> {
+  amounts = [
+    oil.opening,
+    oil.production,
+    oil.picked_up,
+    oil.known_loss,
+    oil.unexplained_loss,
+    oil.closing,
+  ]
+  labeled(label, amounts.map(amount => "{amount}"))
+}
+
+fn labeled(label: Str, cells: [Text]) -> List<Text> {
+  var row: List<Text> = [label]
+  row.extend(cells)
+  row
+}
+
+// The first column has labels, and the others have numbers.
+fn number_table(rows: [List<Text>]) -> Text {
+  unicode.format_table(rows, List.filled_by(rows[0].size, column => if column == 0 {
+    Align.left
+  } else {
+    :right
+  }))
+}
