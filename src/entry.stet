@@ -17,6 +17,14 @@ pub data Refusal { reason: Text }
 
 pub fn refusal(take reason: Text) -> Refusal { Refusal { reason } }
 
+pub fn Entry.time(self) -> Time? {
+  match self {
+    :tank(_, _) => none
+    :gauge(visit) => visit.at
+    :ticket(at, _, _, _) | :transfer(at, _, _, _) | :loss(at, _, _) => at
+  }
+}
+
 table usage(kind: Str) -> Str? {
   "tank"     => "tank NAME DEPTH=BARRELS..."
   "gauge"    => "gauge TIME TANK=DEPTH,WATER..."

@@ -3,9 +3,13 @@ import cli
 import io
 import system
 import time { Date }
+import zone
+import ./addition { Addition }
 import ./book { BadLine }
+import ./entry { Refusal }
 import ./ledger
 import ./report { Period }
+import ./units { Time }
 
 // Keeps the record of an oil lease's tanks, wells and pickups.
 data Options {
@@ -15,6 +19,28 @@ data Options {
 
 type Command =
   | report(ReportOptions)  // print the production record
+  | tank(name: Text, rows: Words, Note)  // add a tank and its table, as in: north 1ft=14 15ft=210
+  | gauge(readings: Words, Dated)  // enter each tank's depth and water, as in: north=5ft3-1/4in,4in
+  | ticket(number: Text, tank: Text, barrels: Text, Pickup)  // enter a buyer's pickup ticket
+  | transfer(from: Text, to: Text, barrels: Text, Dated)  // enter oil that was moved between tanks
+  | loss(tank: Text, barrels: Text, Dated)  // enter a known loss, such as a spill
+
+type Words = List<Text> where it.size > 0
+
+data Note {
+  note: Text?,  // a remark to keep beside the entry
+}
+
+data Dated {
+  at: Text?,    // when it happened, as 2027-01-05T07:30, if that isn't now
+  note: Text?,  // a remark to keep beside the entry
+}
+
+// A ticket's time has no default, since tickets often arrive days late.
+data Pickup {
+  at: Text,     // when the oil was picked up, as 2027-01-05T14:30
+  note: Text?,  // a remark to keep beside the entry, such as the buyer
+}
 
 data ReportOptions {
   from: Date?,  // the first measurement's date, as 2027-01-05
@@ -23,14 +49,50 @@ data ReportOptions {
 
 Options is cli.Cli { book as "--book FILE", command as "COMMAND" }
 ReportOptions is cli.Cli { from as "--from DATE", to as "--to DATE" }
+Dated is cli.Cli { at as "--at TIME" }
+Pickup is cli.Cli { at as "--at TIME" }
+Note is cli.Cli
 
-fn run(path: Path, command: Command) -> Text {
+fn local_time() -> Time {
+  local = zone.local(system.time_zone()).to_local(Clock.now())
+  Time.of(local.date, local.time)
+}
+
+fn run(path: Path, command: Command, now: Time) -> Text {
   match command {
     :report(dates) => {
       record = ledger.intervals(book.parse(io.read_text(path)))
       report.text(record, Period { from: dates.from, to: dates.to })
     }
+    :tank(name, rows, options) => enter(path, ["tank", name] + rows, options.note, now)
+    :gauge(readings, options) =>
+      enter(path, ["gauge", options.at else "{now}"] + readings, options.note, now)
+    :ticket(number, tank, barrels, options) =>
+      enter(path, ["ticket", options.at, number, tank, barrels], options.note, now)
+    :transfer(from, to, barrels, options) =>
+      enter(path, ["transfer", options.at else "{now}", from, to, barrels], options.note, now)
+    :loss(tank, barrels, options) =>
+      enter(path, ["loss", options.at else "{now}", tank, barrels], options.note, now)
   }
+}
+
+fn enter(path: Path, words: List<Text>, note: Str?, now: Time) -> Text {
+  added = save_entry(path, words.map(word => word[..]), note, now)
+  "Saved as line {added.line_number}: {added.line}\n"
+    + report.changes(ledger.intervals(added.before), ledger.intervals(added.after))
+}
+
+// The only way that the book is written. Runs take turns, so each is checked against the last.
+fn save_entry(path: Path, words: [Str], note: Str?, now: Time) -> Addition {
+  var saved: Addition? = none
+  io.update(path, contents => {
+    text = (contents else []).utf8() else fail io.error(path, :not_utf8)
+    added = addition.add(text, words, note, now)
+    saved = added
+    copy added.text.bytes
+  })
+
+  saved else panic("an update that succeeds has called its closure")
 }
 
 fn complain(exit_code: u8, message: Str) -> u8 {
@@ -39,8 +101,10 @@ fn complain(exit_code: u8, message: Str) -> u8 {
 
 fn main() -> u8 {
   options = cli.read<Options>("tankbook") catch e { return cli.report(e) }
-  output = run(options.book?.path() else "tankbook.txt", options.command) catch e {
+  output = run(options.book?.path() else "tankbook.txt", options.command, local_time()) catch e {
     return match e {
+      Refusal(refusal) => complain(1, "not saved: {refusal.reason}")
+      zone.UnknownZone(unknown) => complain(2, "{unknown}")
       BadLine(line) => complain(2, "line {line.number} of the book: {line.reason}")
       io.Error(reason) => complain(2, "{reason}")
     }

@@ -15,6 +15,27 @@ pub fn text(record: [Interval], period: Period) -> Text {
   "Barrels of oil since {shown[0].start}\n" + balance_table(shown, all)
 }
 
+// A line for each interval that an entry added or corrected.
+pub fn changes(before: [Interval], after: [Interval]) -> Text {
+  earlier = Map.of(before, interval => ((interval.start, interval.end), interval.balance))
+  var lines = ""
+  for interval in after {
+    now = interval.balance
+    span = "{interval.start} to {interval.end}"
+    match earlier.get((interval.start, interval.end)) {
+      none => lines.add(
+        "From {span}: produced {now.production}, unexplained loss {now.unexplained_loss}.\n"
+      )
+      some(was) => if was != now {
+        lines.add("Corrected {span}: produced {now.production} (was {was.production}), ")
+        lines.add("unexplained loss {now.unexplained_loss} (was {was.unexplained_loss}).\n")
+      }
+    }
+  }
+
+  lines
+}
+
 fn balance_table(record: [Interval], all: Balance) -> Text {
   var rows: List<List<Text>> = [
     ["Measured", "Opening", "Produced", "Picked up", "Known loss", "Unexplained", "Closing"],
