@@ -18,6 +18,9 @@ const foot = 12 * inch
 
 pub const minutes_per_day = 24 * 60
 
+// A length of time, which can span the whole calendar.
+pub type Minutes = Int where 0 <= it <= 10_000 * 366 * minutes_per_day
+
 // A time on the family's own clock, in minutes since 1970 began. It has no time zone.
 pub data Time { minutes: Int }
   where -719_528 * minutes_per_day <= minutes < 2_932_897 * minutes_per_day
