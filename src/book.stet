@@ -2,15 +2,26 @@
 import ./balance { Kind, Movement }
 import ./entry { Entry, Gauge, Refusal, refusal }
 import ./tank_table { Reading, TankTable }
-import ./units { Time, Volume, depth_text }
+import ./units { Minutes, Time, Volume, depth_text, hours_text }
+import ./wells { Well, WellTest }
 
 pub data Tank { name: Text, tank_table: TankTable }
 
-// Each list has an item for each tank. One that was left out has no reading, and holds nothing.
-pub data Measurement { at: Time, readings: List<Reading?>, oil: List<Volume>, water: List<Volume> }
+// A tank that was left out has no reading, and holds nothing.
+pub data Measurement {
+  at: Time,
+  readings: List<Reading?>,  // for each tank, as are oil and water
+  oil: List<Volume>,
+  water: List<Volume>,
+  pumped: List<Minutes?>,  // for each well, since the measurement before
+}
 
-pub data Book { tanks: List<Tank>, measurements: List<Measurement>, movements: List<Movement> }
-  where every i in 1..measurements.size { measurements[i - 1].at < measurements[i].at }
+pub data Book {
+  tanks: List<Tank>,
+  wells: List<Well>,
+  measurements: List<Measurement>,
+  movements: List<Movement>,
+} where every i in 1..measurements.size { measurements[i - 1].at < measurements[i].at }
 
 pub data BadLine { number: Int, reason: Text }
 
@@ -20,9 +31,10 @@ data Line { number: Int, entry: Entry }
 pub fn parse(text: Str) -> Book {
   lines = read_lines(text)
   tanks = read_tanks(lines)
-  measurements = read_measurements(lines, tanks)
+  wells = read_wells(lines)
+  measurements = read_measurements(lines, tanks, wells)
   movements = read_movements(lines, tanks, measurements)
-  Book { tanks, measurements, movements }
+  Book { tanks, wells, measurements, movements }
 }
 
 fn on_line<T>(number: Int, work: fn() -> T fails Refusal) -> T {
@@ -59,11 +71,39 @@ fn find_tank(tanks: [Tank], name: Str) -> Size {
   tanks.find_where(tank => tank.name == name) else fail refusal("there's no tank named {name}")
 }
 
-fn read_measurements(lines: [Line], tanks: [Tank]) -> List<Measurement> {
+fn read_wells(lines: [Line]) -> List<Well> {
+  var wells = List<Well>()
+  for line in lines {
+    :well(name) = line.entry else continue
+    if wells.any(well => well.name == name) {
+      fail BadLine { number: line.number, reason: "there's already a well named {name}" }
+    }
+
+    wells.push(Well { name, tests: [] })
+  }
+
+  for line in lines {
+    :well_test(at, name, per_day) = line.entry else continue
+    on_line(line.number, () => {
+      index = find_well(wells, name)
+      edit tests = wells[index].tests
+      if tests.any(each => each.at == at) { fail refusal("well {name} was already tested at {at}") }
+      tests.push(WellTest { at, per_day })
+    })
+  }
+
+  wells
+}
+
+fn find_well(wells: [Well], name: Str) -> Size {
+  wells.find_where(well => well.name == name) else fail refusal("there's no well named {name}")
+}
+
+fn read_measurements(lines: [Line], tanks: [Tank], wells: [Well]) -> List<Measurement> {
   var numbered = List<(Int, Measurement)>()
   for line in lines {
     :gauge(gauge) = line.entry else continue
-    numbered.push((line.number, on_line(line.number, () => measure(gauge, tanks))))
+    numbered.push((line.number, on_line(line.number, () => measure(gauge, tanks, wells))))
   }
 
   numbered.sort_by_int(((_, measurement)) => measurement.at.minutes)
@@ -71,12 +111,13 @@ fn read_measurements(lines: [Line], tanks: [Tank]) -> List<Measurement> {
     (earlier_line, earlier) = numbered[i - 1]
     (later_line, later) = numbered[i]
     on_line(max(earlier_line, later_line), () => check_follows(earlier, later, tanks))
+    on_line(later_line, () => check_hours(earlier, later, wells))
   }
 
   numbered.map(((_, measurement)) => measurement)
 }
 
-fn measure(gauge: Gauge, tanks: [Tank]) -> Measurement {
+fn measure(gauge: Gauge, tanks: [Tank], wells: [Well]) -> Measurement {
   var readings = List<Reading?>.filled(tanks.size, none)
   var oil = List.filled(tanks.size, Volume(0)), water = List.filled(tanks.size, Volume(0))
   for name, reading in gauge.readings {
@@ -90,7 +131,10 @@ fn measure(gauge: Gauge, tanks: [Tank]) -> Measurement {
     water[tank] = contents.water
   }
 
-  Measurement { at: gauge.at, readings, oil, water }
+  var pumped = List<Minutes?>.filled(wells.size, none)
+  for name, minutes in gauge.pumped { pumped[find_well(wells, name)] = minutes }
+
+  Measurement { at: gauge.at, readings, oil, water, pumped }
 }
 
 // A tank joins and leaves the measurements with no oil in it. Otherwise forgetting it once would
@@ -107,6 +151,18 @@ fn check_follows(earlier: Measurement, later: Measurement, tanks: [Tank]) {
           "tank {tank.name} has oil at {one.at}, so it must be measured at {other.at} too"
         )
       }
+    }
+  }
+}
+
+// The spare hour allows for the night when clocks go back, and for calling 23 hours and a half 24.
+fn check_hours(earlier: Measurement, later: Measurement, wells: [Well]) {
+  elapsed = later.at.minutes - earlier.at.minutes
+  for at, well in wells {
+    if later.pumped[at] is some(minutes) and minutes > elapsed + 60 {
+      fail refusal(
+        "well {well.name} can't pump {hours_text(minutes)} hours in {hours_text(elapsed)}"
+      )
     }
   }
 }
@@ -156,7 +212,7 @@ fn movement_in(written: Entry, tanks: [Tank]) -> Movement? {
       barrels,
       kind: :transfer(find_tank(tanks, to)),
     }
-    :tank(_, _) | :gauge(_) => none
+    :tank(_, _) | :well(_) | :well_test(_, _, _) | :gauge(_) => none
   }
 }
 

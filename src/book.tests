@@ -59,3 +59,15 @@ test "a tank joins and leaves the measurements only when it has no oil" {
     "gauge 2027-01-02T07:00 north=4in,4in south=0in,0in\ngauge 2027-01-03T07:00 south=1ft,0in"
   ) == "none"
 }
+
+test "a well's tests and hours have to be possible" {
+  tested = "well smith\ntest 2027-01-01T07:00 smith 5\n"
+  gauge = "gauge 2027-01-02T07:00 north=5ft,4in hours"
+  expect problem(tested + "well smith") == "6: there's already a well named smith"
+  expect problem(tested + "test 2027-01-01T07:00 smith 6")
+    == "6: well smith was already tested at 2027-01-01T07:00"
+  expect problem(tested + "test 2027-01-01T07:00 jones 6") == "6: there's no well named jones"
+  expect problem(tested + "{gauge} jones=1") == "6: there's no well named jones"
+  expect problem(tested + "{gauge} smith=25") == "none"
+  expect problem(tested + "{gauge} smith=25.1") == "6: well smith can't pump 25.1 hours in 24.0"
+}

@@ -1,16 +1,18 @@
 // One line of the book, read by itself. book.stet checks the lines against each other.
 import ./tank_table { Reading, Row, TankTable }
-import ./units { Depth, Time, Volume }
+import ./units { Depth, Minutes, Time, Volume }
 
 pub type Entry =
   | tank(name: Text, tank_table: TankTable)
+  | well(name: Text)
+  | well_test(at: Time, well: Text, per_day: Volume)
   | gauge(Gauge)
   | ticket(at: Time, number: Text, tank: Text, barrels: Volume)
   | transfer(at: Time, from: Text, to: Text, barrels: Volume)
   | loss(at: Time, tank: Text, barrels: Volume)
 
-// One visit to the tanks.
-pub data Gauge { at: Time, readings: Map<Text, Reading> }
+// One visit to the tanks, with how long the wells have pumped since the one before.
+pub data Gauge { at: Time, readings: Map<Text, Reading>, pumped: Map<Text, Minutes> }
 
 // Why an entry can't go in the book, in words for the person who wrote it.
 pub data Refusal { reason: Text }
@@ -19,15 +21,17 @@ pub fn refusal(take reason: Text) -> Refusal { Refusal { reason } }
 
 pub fn Entry.time(self) -> Time? {
   match self {
-    :tank(_, _) => none
+    :tank(_, _) | :well(_) => none
     :gauge(visit) => visit.at
-    :ticket(at, _, _, _) | :transfer(at, _, _, _) | :loss(at, _, _) => at
+    :well_test(at, _, _) | :ticket(at, _, _, _) | :transfer(at, _, _, _) | :loss(at, _, _) => at
   }
 }
 
 table usage(kind: Str) -> Str? {
   "tank"     => "tank NAME DEPTH=BARRELS..."
-  "gauge"    => "gauge TIME TANK=DEPTH,WATER..."
+  "well"     => "well NAME"
+  "test"     => "test TIME WELL BARRELS"
+  "gauge"    => "gauge TIME TANK=DEPTH,WATER... [hours WELL=HOURS...]"
   "ticket"   => "ticket TIME NUMBER TANK BARRELS"
   "transfer" => "transfer TIME FROM TO BARRELS"
   "loss"     => "loss TIME TANK BARRELS"
@@ -39,7 +43,9 @@ pub fn parse(words: [Str]) -> Entry {
 
   match words {
     ["tank", tank, _, ..] => :tank(name(tank), table_of(words[2..]))
-    ["gauge", at, _, ..] => :gauge(gauge(time(at), words[2..]))
+    ["well", well] => :well(name(well))
+    ["test", at, well, amount] => :well_test(time(at), name(well), barrels(amount))
+    ["gauge", at, first, ..] if first != "hours" => :gauge(gauge(time(at), words[2..]))
     ["ticket", at, number, tank, amount] =>
       :ticket(time(at), name(number), name(tank), barrels(amount))
     ["transfer", at, from, to, amount] => :transfer(time(at), name(from), name(to), barrels(amount))
@@ -63,14 +69,29 @@ fn table_of(words: [Str]) -> TankTable {
 }
 
 fn gauge(at: Time, words: [Str]) -> Gauge {
-  var readings = Map<Text, Reading>()
+  var readings = Map<Text, Reading>(), pumped = Map<Text, Minutes>(), is_hours = false
   for word in words {
-    (tank, reading) = tank_reading(word)
-    if readings.has(tank) { fail refusal("tank {tank} is measured twice") }
-    readings[tank] = reading
+    if word == "hours" {
+      is_hours = true
+    } else if is_hours {
+      (well, minutes) = well_hours(word)
+      if pumped.has(well) { fail refusal("well {well} has its hours twice") }
+      pumped[well] = minutes
+    } else {
+      (tank, reading) = tank_reading(word)
+      if readings.has(tank) { fail refusal("tank {tank} is measured twice") }
+      readings[tank] = reading
+    }
   }
 
-  Gauge { at, readings }
+  Gauge { at, readings, pumped }
+}
+
+fn well_hours(word: Str) -> (Text, Minutes) {
+  (well, hours) = word.cut('=')
+  minutes = units.parse_hours(hours else "")
+    else fail refusal("'{word}' isn't a well's hours, such as smith=12.5")
+  (name(well), minutes)
 }
 
 // The water has no default, since water that was left out would count as oil.

@@ -22,6 +22,18 @@ test "each kind of entry is read" {
   expect read_line("loss 1970-01-01T12:00 north 2.5") == :loss(noon, "north", 2.5)
 }
 
+test "wells, their tests and their hours are read" {
+  expect read_line("well Smith") == :well("smith")
+  expect read_line("test 1970-01-01T12:00 smith 6.5") == :well_test(noon, "smith", 6.5)
+  expect read_line("gauge 1970-01-01T12:00 north=5ft,4in hours smith=12.5 jones=0") is :gauge(visit)
+    and visit.pumped.get("smith") == 750
+    and visit.pumped.get("jones") == 0
+  expect reason("gauge 1970-01-01T12:00 hours smith=1").starts_with("expected gauge TIME")
+  expect reason("gauge 1970-01-01T12:00 n=1ft,0in hours a=1 a=2") == "well a has its hours twice"
+  expect reason("gauge 1970-01-01T12:00 n=1ft,0in hours a")
+    == "'a' isn't a well's hours, such as smith=12.5"
+}
+
 test reason {
   "sale 1"                                     => "'sale' isn't a kind of entry"
   "tank north"                                 => "expected tank NAME DEPTH=BARRELS..."

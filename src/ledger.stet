@@ -2,15 +2,23 @@
 // how a late ticket corrects the past.
 import ./balance { Balance, Movement }
 import ./book { Book, Measurement }
-import ./units { Time }
+import ./units { Barrels, Time }
+import ./wells { Run }
 
 part ledger_proofs
 
 // From one measurement to the next.
-pub data Interval { start: Time, end: Time, balance: Balance }
+pub type Interval {
+  pub readonly start: Time,
+  pub readonly end: Time,
+  pub readonly balance: Balance,
+  pub readonly runs: List<Run>,         // for each well
+  pub readonly shares: List<Barrels>?,  // for each well, or none if the production can't be shared
+}
+  claim if @shares is some(barrels) { barrels.sum() == @balance.production }
 
 // What happens in the same minute as a measurement counts as before it.
-pub fn happened_between(at: Time, start: Time, end: Time) -> Bool {
+fn happened_between(at: Time, start: Time, end: Time) -> Bool {
   claim result == (start.minutes < at.minutes <= end.minutes)
 
   start < at <= end
@@ -29,6 +37,19 @@ fn balance_between(earlier: Measurement, later: Measurement, movements: [Movemen
     == balance.total_of(during(movements, earlier.at, later.at), :known_loss)
 
   balance.settle(earlier.oil, later.oil, movements_between(movements, earlier.at, later.at))
+}
+
+fn Interval.new(book: Book, earlier: Measurement, later: Measurement) -> Interval {
+  claim result.start == earlier.at and result.end == later.at
+  claim result.balance == balance_between(earlier, later, book.movements)
+
+  oil = balance_between(earlier, later, book.movements)
+  runs = List.filled_by(
+    book.wells.size,
+    at => book.wells[at].run(earlier.at, later.at, later.pumped[at]),
+  )
+  shares = wells.share(oil.production, runs)
+  Interval { start: earlier.at, end: later.at, balance: oil, runs, shares }
 }
 
 pub fn intervals(book: Book) -> List<Interval> {
@@ -63,11 +84,7 @@ pub fn intervals(book: Book) -> List<Interval> {
     earlier = book.measurements[i - 1]
     later = book.measurements[i]
     proof pickups_add_up(book.movements, measured[0].at, earlier.at, later.at)
-    record.push(Interval {
-      start: earlier.at,
-      end: later.at,
-      balance: balance_between(earlier, later, book.movements),
-    })
+    record.push(Interval(book, earlier, later))
   }
 
   record

@@ -20,7 +20,9 @@ data Options {
 type Command =
   | report(ReportOptions)  // print the production record
   | tank(name: Text, rows: Words, Note)  // add a tank and its table, as in: north 1ft=14 15ft=210
-  | gauge(readings: Words, Dated)  // enter each tank's depth and water, as in: north=5ft3-1/4in,4in
+  | well(name: Text, Note)  // add a well
+  | well_test(well: Text, barrels: Text, Dated)  // enter what a well makes in 24 hours of pumping
+  | gauge(readings: Words, Visit)  // enter each tank's depth and water, as in: north=5ft3-1/4in,4in
   | ticket(number: Text, tank: Text, barrels: Text, Pickup)  // enter a buyer's pickup ticket
   | transfer(from: Text, to: Text, barrels: Text, Dated)  // enter oil that was moved between tanks
   | loss(tank: Text, barrels: Text, Dated)  // enter a known loss, such as a spill
@@ -34,6 +36,12 @@ data Note {
 data Dated {
   at: Text?,    // when it happened, as 2027-01-05T07:30, if that isn't now
   note: Text?,  // a remark to keep beside the entry
+}
+
+data Visit {
+  hours: List<Text>,  // how long a well pumped since the last measurement, if not all the time
+  at: Text?,          // when the tanks were measured, as 2027-01-05T07:30, if that isn't now
+  note: Text?,        // a remark to keep beside the entry
 }
 
 // A ticket's time has no default, since tickets often arrive days late.
@@ -51,6 +59,8 @@ Options is cli.Cli { book as "--book FILE", command as "COMMAND" }
 ReportOptions is cli.Cli { from as "--from DATE", to as "--to DATE" }
 Dated is cli.Cli { at as "--at TIME" }
 Pickup is cli.Cli { at as "--at TIME" }
+Visit is cli.Cli { hours as "--hours WELL=HOURS", at as "--at TIME" }
+Command is cli.Cli { well_test as "test" }
 Note is cli.Cli
 
 fn local_time() -> Time {
@@ -61,12 +71,17 @@ fn local_time() -> Time {
 fn run(path: Path, command: Command, now: Time) -> Text {
   match command {
     :report(dates) => {
-      record = ledger.intervals(book.parse(io.read_text(path)))
-      report.text(record, Period { from: dates.from, to: dates.to })
+      lease = book.parse(io.read_text(path))
+      report.text(ledger.intervals(lease), lease.wells, Period { from: dates.from, to: dates.to })
     }
     :tank(name, rows, options) => enter(path, ["tank", name] + rows, options.note, now)
-    :gauge(readings, options) =>
-      enter(path, ["gauge", options.at else "{now}"] + readings, options.note, now)
+    :well(name, options) => enter(path, ["well", name], options.note, now)
+    :well_test(well, barrels, options) =>
+      enter(path, ["test", options.at else "{now}", well, barrels], options.note, now)
+    :gauge(readings, options) => {
+      hours: List<Text> = if options.hours.is_empty() { [] } else { ["hours"] + options.hours }
+      enter(path, ["gauge", options.at else "{now}"] + readings + hours, options.note, now)
+    }
     :ticket(number, tank, barrels, options) =>
       enter(path, ["ticket", options.at, number, tank, barrels], options.note, now)
     :transfer(from, to, barrels, options) =>

@@ -141,3 +141,28 @@ test "whatever fails, an entry is saved whole or not at all" with scenarios {
     "report",
   ]))
 }
+
+test "the report shares production among the wells" with scenarios {
+  with_book(sample, () => {
+    for command in [
+      "well smith",
+      "well jones",
+      "test smith 6 --at 2027-02-27T12:00",
+      "test jones 4 --at 2027-02-27T12:00",
+      "gauge north=1ft2in,4in south=4ft10in,2.5in --hours smith=12 --at 2027-03-01T07:00",
+    ] {
+      _ = output(command)
+    }
+
+    expect output("report").ends_with("""
+      Barrels from each well
+      Measured          smith  jones  Unshared
+      2027-02-27T07:00   0.00   0.00     10.00
+      2027-02-28T07:00   6.00   4.00      0.00
+      2027-03-01T07:00   3.00   4.00      0.00
+      Total              9.00   8.00     10.00
+      Hours pumped       36.0   48.0
+
+      """)
+  })
+}

@@ -3,16 +3,23 @@ import time { Date }
 import unicode { Align }
 import ./balance { Balance }
 import ./ledger { Interval }
+import ./units { Barrels, hours_text }
+import ./wells { Well }
 
 // The intervals that end on these dates. Either end may be open.
 pub data Period { from: Date?, to: Date? }
 
 fn Period.has(self, date: Date) -> Bool { (@from else date) <= date <= (@to else date) }
 
-pub fn text(record: [Interval], period: Period) -> Text {
+pub fn text(record: [Interval], lease_wells: [Well], period: Period) -> Text {
   shown = record.filter(interval => period.has(interval.end.date()))
   all = ledger.total(shown) else return "No interval between two measurements to show.\n"
-  "Barrels of oil since {shown[0].start}\n" + balance_table(shown, all)
+  oil = "Barrels of oil since {shown[0].start}\n" + balance_table(shown, all)
+  if lease_wells.is_empty() {
+    oil
+  } else {
+    "{oil}\nBarrels from each well\n{well_table(shown, lease_wells)}"
+  }
 }
 
 // A line for each interval that an entry added or corrected.
@@ -56,6 +63,36 @@ fn balance_row(label: Str, oil: Balance) -> List<Text> {
     oil.closing,
   ]
   labeled(label, amounts.map(amount => "{amount}"))
+}
+
+fn well_table(record: [Interval], lease_wells: [Well]) -> Text {
+  var rows: List<List<Text>> = [
+    labeled("Measured", lease_wells.map(well => well.name) + ["Unshared"]),
+  ]
+  var totals = List.filled(lease_wells.size + 1, Barrels(0))
+  for interval in record {
+    amounts = well_columns(interval)
+    for column, amount in amounts { totals[column] += amount }
+    rows.push(labeled("{interval.end}", amounts.map(amount => "{amount}")))
+  }
+
+  rows.push(labeled("Total", totals.map(amount => "{amount}")))
+  hours = List.filled_by(
+    lease_wells.size,
+    well => hours_text(record.sum(interval => interval.runs[well].minutes)),
+  )
+  rows.push(labeled("Hours pumped", hours))
+  number_table(rows)
+}
+
+// Each well's share, and then what's unshared.
+fn well_columns(interval: Interval) -> List<Barrels> {
+  claim result.sum() == interval.balance.production
+
+  match interval.shares {
+    some(shares) => shares + [Barrels(0)]
+    none => List.filled(interval.runs.size, Barrels(0)) + [interval.balance.production]
+  }
 }
 
 fn labeled(label: Str, cells: [Text]) -> List<Text> {

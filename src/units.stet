@@ -35,6 +35,14 @@ pub fn parse_fixed(text: Str, places: Int) -> Int? {
 
 pub fn parse_volume(text: Str) -> Volume? { Volume.of(Barrels.units(try parse_fixed(text, 2))) }
 
+// Reads hours such as 12 or 7.5, to the nearest minute.
+pub fn parse_hours(text: Str) -> Minutes? {
+  hundredths = try u32.of(try parse_fixed(text, 2))
+  (Int(hundredths) * 60 + 50) / 100
+}
+
+pub fn hours_text(minutes: Int) -> Text { (F64(minutes) / 60).to_fixed(1) }
+
 // Reads 5ft, 3in, 5ft3.25in or 5ft3-1/4in.
 pub fn parse_depth(text: Str) -> Depth? {
   (feet_text, some(rest)) = text.cut_text("ft") else return parse_inches(text)

@@ -48,3 +48,11 @@ test "a time needs a real date, an hour and a minute" {
   expect Time.parse(each("2027-01-05", "2027-02-30T07:00", "2027-01-05T24:00")) is none
   expect Time.parse("2027-01-05T07:00:30") is none
 }
+
+test parse_hours {
+  "24"   => 1440
+  "7.5"  => 450
+  "0.33" => 20
+  "7:30" => none
+  "-1"   => none
+}
