@@ -83,6 +83,23 @@ fn gains(opening: [Volume], closing: [Volume], movements: [Movement]) -> List<Ba
   rises
 }
 
+// The rise in each tank if the transfers were just as written. It shows which tank is short and
+// which is filling, but it has no part in the balance.
+pub fn gains_as_written(
+  opening: [Volume],
+  closing: [Volume],
+  movements: [Movement],
+) -> List<Barrels> {
+  var rises = gains(opening, closing, movements)
+  for movement in movements {
+    :transfer(to) = movement.kind else continue
+    rises[movement.tank] += movement.barrels
+    rises[to] -= movement.barrels
+  }
+
+  rises
+}
+
 // The gains of the tanks that stood alone.
 spec fn lone_gains(opening: [Volume], closing: [Volume], movements: [Movement], tanks: Int) -> Int {
   if tanks <= 0 { return 0 }

@@ -1,5 +1,6 @@
 // The production record. It's worked out afresh from the book on each run and never saved, which is
 // how a late ticket corrects the past.
+import time { Date }
 import ./balance { Balance, Movement }
 import ./book { Book, Measurement }
 import ./units { Barrels, Time }
@@ -12,10 +13,19 @@ pub type Interval {
   pub readonly start: Time,
   pub readonly end: Time,
   pub readonly balance: Balance,
-  pub readonly runs: List<Run>,         // for each well
+  pub readonly tank_gains: List<Barrels>,  // for each tank, and negative if it's short
+  pub readonly runs: List<Run>,  // for each well
   pub readonly shares: List<Barrels>?,  // for each well, or none if the production can't be shared
 }
   claim if @shares is some(barrels) { barrels.sum() == @balance.production }
+
+// The intervals that end on these dates. Either end may be open.
+pub data Period { from: Date?, to: Date? }
+
+pub fn Period.has(self, interval: Interval) -> Bool {
+  date = interval.end.date()
+  (@from else date) <= date <= (@to else date)
+}
 
 // What happens in the same minute as a measurement counts as before it.
 fn happened_between(at: Time, start: Time, end: Time) -> Bool {
@@ -44,12 +54,14 @@ fn Interval.new(book: Book, earlier: Measurement, later: Measurement) -> Interva
   claim result.balance == balance_between(earlier, later, book.movements)
 
   oil = balance_between(earlier, later, book.movements)
+  movements = movements_between(book.movements, earlier.at, later.at)
+  tank_gains = balance.gains_as_written(earlier.oil, later.oil, movements)
   runs = List.filled_by(
     book.wells.size,
     at => book.wells[at].run(earlier.at, later.at, later.pumped[at]),
   )
   shares = wells.share(oil.production, runs)
-  Interval { start: earlier.at, end: later.at, balance: oil, runs, shares }
+  Interval { start: earlier.at, end: later.at, balance: oil, tank_gains, runs, shares }
 }
 
 pub fn intervals(book: Book) -> List<Interval> {

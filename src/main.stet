@@ -7,17 +7,19 @@ import zone
 import ./addition { Addition }
 import ./book { BadLine }
 import ./entry { Refusal }
-import ./ledger
-import ./report { Period }
+import ./ledger { Period }
+import ./report
+import ./status
 import ./units { Time }
 
 // Keeps the record of an oil lease's tanks, wells and pickups.
 data Options {
   book: cli.File?,  // the book's file, if it isn't tankbook.txt
-  command: Command,
+  command: Command?,
 }
 
 type Command =
+  | status  // print what needs attention, which every other command does too
   | report(ReportOptions)  // print the production record
   | tank(name: Text, rows: Words, Note)  // add a tank and its table, as in: north 1ft=14 15ft=210
   | well(name: Text, Note)  // add a well
@@ -70,9 +72,15 @@ fn local_time() -> Time {
 
 fn run(path: Path, command: Command, now: Time) -> Text {
   match command {
+    :status => {
+      lease = book.parse(io.read_text(path))
+      status.text(lease, ledger.intervals(lease))
+    }
     :report(dates) => {
       lease = book.parse(io.read_text(path))
-      report.text(ledger.intervals(lease), lease.wells, Period { from: dates.from, to: dates.to })
+      record = ledger.intervals(lease)
+      period = Period { from: dates.from, to: dates.to }
+      "{report.text(record, lease.wells, period)}\n{status.text(lease, record, period)}"
     }
     :tank(name, rows, options) => enter(path, ["tank", name] + rows, options.note, now)
     :well(name, options) => enter(path, ["well", name], options.note, now)
@@ -93,8 +101,10 @@ fn run(path: Path, command: Command, now: Time) -> Text {
 
 fn enter(path: Path, words: List<Text>, note: Str?, now: Time) -> Text {
   added = save_entry(path, words.map(word => word[..]), note, now)
+  record = ledger.intervals(added.after)
   "Saved as line {added.line_number}: {added.line}\n"
-    + report.changes(ledger.intervals(added.before), ledger.intervals(added.after))
+    + report.changes(ledger.intervals(added.before), record)
+    + "\n{status.text(added.after, record)}"
 }
 
 // The only way that the book is written. Runs take turns, so each is checked against the last.
@@ -116,7 +126,11 @@ fn complain(exit_code: u8, message: Str) -> u8 {
 
 fn main() -> u8 {
   options = cli.read<Options>("tankbook") catch e { return cli.report(e) }
-  output = run(options.book?.path() else "tankbook.txt", options.command, local_time()) catch e {
+  output = run(
+    options.book?.path() else "tankbook.txt",
+    options.command else :status,
+    local_time(),
+  ) catch e {
     return match e {
       Refusal(refusal) => complain(1, "not saved: {refusal.reason}")
       zone.UnknownZone(unknown) => complain(2, "{unknown}")

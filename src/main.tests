@@ -33,14 +33,14 @@ fn failure(exit_code: u8, message: Str) -> CommandResult {
 
 test "the report has a row for each interval, and a total" with scenarios {
   with_book(sample, () => {
-    expect output("report") == """
+    expect output("report").starts_with("""
       Barrels of oil since 2027-02-26T07:00
       Measured          Opening  Produced  Picked up  Known loss  Unexplained  Closing
       2027-02-27T07:00   102.00     10.00       0.00        0.00         0.00   112.00
       2027-02-28T07:00   112.00     10.00      60.00        1.50         2.00    58.50
       Total              102.00     20.00      60.00        1.50         2.00    58.50
 
-      """
+      """)
   })
 }
 
@@ -154,7 +154,7 @@ test "the report shares production among the wells" with scenarios {
       _ = output(command)
     }
 
-    expect output("report").ends_with("""
+    expect output("report").contains("""
       Barrels from each well
       Measured          smith  jones  Unshared
       2027-02-27T07:00   0.00   0.00     10.00
@@ -164,5 +164,12 @@ test "the report shares production among the wells" with scenarios {
       Hours pumped       36.0   48.0
 
       """)
+  })
+}
+
+test "every run reports the losses" with scenarios {
+  command = each("", "status", "report", "well smith")
+  with_book(sample, () => {
+    expect output(command).contains("2027-02-27T07:00 to 2027-02-28T07:00: north is 2.00 short.")
   })
 }

@@ -1,18 +1,12 @@
 // The production record, as tables.
-import time { Date }
 import unicode { Align }
 import ./balance { Balance }
-import ./ledger { Interval }
+import ./ledger { Interval, Period }
 import ./units { Barrels, hours_text }
 import ./wells { Well }
 
-// The intervals that end on these dates. Either end may be open.
-pub data Period { from: Date?, to: Date? }
-
-fn Period.has(self, date: Date) -> Bool { (@from else date) <= date <= (@to else date) }
-
 pub fn text(record: [Interval], lease_wells: [Well], period: Period) -> Text {
-  shown = record.filter(interval => period.has(interval.end.date()))
+  shown = record.filter(interval => period.has(interval))
   all = ledger.total(shown) else return "No interval between two measurements to show.\n"
   oil = "Barrels of oil since {shown[0].start}\n" + balance_table(shown, all)
   if lease_wells.is_empty() {
