@@ -19,6 +19,8 @@ pub type Interval {
 }
   claim if @shares is some(barrels) { barrels.sum() == @balance.production }
 
+pub fn Interval.minutes(self) -> Int { @end.minutes - @start.minutes }
+
 // The intervals that end on these dates. Either end may be open.
 pub data Period { from: Date?, to: Date? }
 

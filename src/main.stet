@@ -74,13 +74,13 @@ fn run(path: Path, command: Command, now: Time) -> Text {
   match command {
     :status => {
       lease = book.parse(io.read_text(path))
-      status.text(lease, ledger.intervals(lease))
+      status.text(lease, ledger.intervals(lease), now)
     }
     :report(dates) => {
       lease = book.parse(io.read_text(path))
       record = ledger.intervals(lease)
       period = Period { from: dates.from, to: dates.to }
-      "{report.text(record, lease.wells, period)}\n{status.text(lease, record, period)}"
+      "{report.text(record, lease.wells, period)}\n{status.text(lease, record, now, period)}"
     }
     :tank(name, rows, options) => enter(path, ["tank", name] + rows, options.note, now)
     :well(name, options) => enter(path, ["well", name], options.note, now)
@@ -104,7 +104,7 @@ fn enter(path: Path, words: List<Text>, note: Str?, now: Time) -> Text {
   record = ledger.intervals(added.after)
   "Saved as line {added.line_number}: {added.line}\n"
     + report.changes(ledger.intervals(added.before), record)
-    + "\n{status.text(added.after, record)}"
+    + "\n{status.text(added.after, record, now)}"
 }
 
 // The only way that the book is written. Runs take turns, so each is checked against the last.

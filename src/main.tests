@@ -173,3 +173,11 @@ test "every run reports the losses" with scenarios {
     expect output(command).contains("2027-02-27T07:00 to 2027-02-28T07:00: north is 2.00 short.")
   })
 }
+
+test "a low test is reported as it's entered" with scenarios {
+  with_book(sample, () => {
+    expect output("well smith").contains("Well smith gets no share until it has a test.")
+    expect output("test smith 10 --at 2027-02-01T12:00").contains("No sign of falling output.")
+    expect output("test smith 7").contains("Well smith is weak: it tested 7.00 barrels a day")
+  })
+}

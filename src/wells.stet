@@ -1,5 +1,5 @@
 // The wells flow into the same tanks, so what each one made has to be worked out from its tests.
-import ./units { Barrels, Minutes, Time, Volume }
+import ./units { Barrels, Minutes, Time, Volume, minutes_per_day }
 
 // `per_day` is the oil that the well makes in 24 hours of pumping.
 pub data WellTest { at: Time, per_day: Volume }
@@ -28,6 +28,14 @@ pub fn Well.run(self, start: Time, end: Time, given: Minutes?) -> Run {
 
 fn Run.weight(self) -> Int { (@per_day else 0).units * @minutes }
 
+fn Run.is_untested(self) -> Bool { @minutes > 0 and @per_day is none }
+
+// What the wells should have made, or none if that takes a test that isn't there.
+pub fn expected(runs: [Run]) -> Barrels? {
+  if runs.all(run => run.per_day is none) or runs.any(run => run.is_untested()) { return none }
+  runs.sum(run => Barrels.units(run.weight()).div(minutes_per_day, :half_up))
+}
+
 // Shares production in proportion to each well's test times its hours. Returns none if that can't
 // be done, because a well pumped with no test, or because no well could have made any oil.
 pub fn share(production: Barrels, runs: [Run]) -> List<Barrels>? {
@@ -52,6 +60,6 @@ pub fn share(production: Barrels, runs: [Run]) -> List<Barrels>? {
   }
 
   if production == 0 { return List.filled(runs.size, Barrels(0)) }
-  if runs.any(run => run.minutes > 0 and run.per_day is none) { return none }
+  if runs.any(run => run.is_untested()) { return none }
   production.split_by_weights(runs.map(run => run.weight()))
 }

@@ -1,0 +1,55 @@
+import ./book { Book }
+import ./sample_books { daily_book, daily_lines, days, morning }
+
+const two_wells = "well smith\nwell jones\ntest {morning(0)} smith 6\ntest {morning(0)} jones 4\n"
+
+fn warned(lease: Book, today: Int = 35) -> List<Text> {
+  warnings(ledger.intervals(lease), lease.wells, morning(today))
+}
+
+test "a week that's a fifth below the four before it is reported" {
+  expect warned(daily_book(days(28, 10) + days(7, 8)))
+    == ["Output is down 20%, from 10.00 to 8.00 barrels a day."]
+  expect warned(daily_book(days(28, 10) + days(6, 8) + [9])).is_empty()
+  expect warned(daily_book(days(10, 30) + days(35, 10))).is_empty()
+}
+
+test "there's no trend without a week to compare with, or without any output" {
+  expect warned(daily_book(days(6, 10) + days(7, 1))).is_empty()
+  expect warned(daily_book(days(7, 10) + days(7, 1))).size == 1
+  expect warned(daily_book(days(each(0, 35), 0))).is_empty()
+}
+
+test "missing tickets don't make the wells look weak" {
+  expect warned(daily_book(days(30, 10) + [-150, 10, 10, -140], two_wells)).is_empty()
+}
+
+test "a well that pumps less is named" {
+  lines =
+    daily_lines(days(28, 10) + days(7, 9), day => if day > 28 { "hours jones=18" } else { "" })
+  expect warned(book.parse(lines + two_wells)) == [
+    "Well jones's share is down 25%, from 4.00 to 3.00 barrels a day. It pumps 18.0 hours a day (was 24.0).",
+  ]
+}
+
+test "a slow slide in a well's tests is reported for three months" {
+  lease = book.parse(two_wells + "test {morning(100)} jones 3.6\ntest {morning(200)} jones 3.2")
+  expect warned(lease, 199).is_empty() and warned(lease, 291).is_empty()
+  expect warned(lease, each(200, 290)) == [
+    "Well jones is weak: it tested 3.20 barrels a day on 1970-07-20, down 20% from 4.00 on 1970-01-01.",
+  ]
+}
+
+test "a test from over a year ago counts only if there's none since" {
+  low = "test {morning(400)} jones 3\n"
+  expect warned(book.parse(two_wells + low), 400).size == 1
+  expect warned(book.parse(two_wells + low + "test {morning(300)} jones 3.1"), 400).is_empty()
+}
+
+test "one day that's far from the tests is reported at once" {
+  expect warned(daily_book([10, 4], two_wells)) == [
+    "The last interval made 4.00 barrels, where the tests and hours suggest 10.00. Check the wells, and look for a leak.",
+  ]
+  expect warned(daily_book([10, 21], two_wells))[0].ends_with("Check the entries.")
+  expect warned(daily_book([10, each(5, 20)], two_wells)).is_empty()
+}
