@@ -14,6 +14,7 @@ pub type Interval {
   pub readonly end: Time,
   pub readonly balance: Balance,
   pub readonly tank_gains: List<Barrels>,  // for each tank, and negative if it's short
+  pub readonly new_water: List<Barrels>,  // for each tank
   pub readonly runs: List<Run>,  // for each well
   pub readonly shares: List<Barrels>?,  // for each well, or none if the production can't be shared
 }
@@ -51,6 +52,11 @@ fn balance_between(earlier: Measurement, later: Measurement, movements: [Movemen
   balance.settle(earlier.oil, later.oil, movements_between(movements, earlier.at, later.at))
 }
 
+// Water that's drained isn't written down, so only a rise tells anything.
+fn water_rise(earlier: Measurement, later: Measurement, tank: Size) -> Barrels {
+  if earlier.readings[tank] is none { 0 } else { max(later.water[tank] - earlier.water[tank], 0) }
+}
+
 fn Interval.new(book: Book, earlier: Measurement, later: Measurement) -> Interval {
   claim result.start == earlier.at and result.end == later.at
   claim result.balance == balance_between(earlier, later, book.movements)
@@ -58,12 +64,13 @@ fn Interval.new(book: Book, earlier: Measurement, later: Measurement) -> Interva
   oil = balance_between(earlier, later, book.movements)
   movements = movements_between(book.movements, earlier.at, later.at)
   tank_gains = balance.gains_as_written(earlier.oil, later.oil, movements)
+  new_water = List.filled_by(book.tanks.size, tank => water_rise(earlier, later, tank))
   runs = List.filled_by(
     book.wells.size,
     at => book.wells[at].run(earlier.at, later.at, later.pumped[at]),
   )
   shares = wells.share(oil.production, runs)
-  Interval { start: earlier.at, end: later.at, balance: oil, tank_gains, runs, shares }
+  Interval { start: earlier.at, end: later.at, balance: oil, tank_gains, new_water, runs, shares }
 }
 
 pub fn intervals(book: Book) -> List<Interval> {

@@ -181,3 +181,31 @@ test "a low test is reported as it's entered" with scenarios {
     expect output("test smith 7").contains("Well smith is weak: it tested 7.00 barrels a day")
   })
 }
+
+test "the status says when each tank will fill" with scenarios {
+  with_book(sample, () => {
+    expect output("") == """
+      Measured 2027-02-28T07:00
+      Tank   Depth     Oil  Water    Room  Full
+      north  1ft2in  10.00   4.00  106.00  not filling
+      south  4ft3in  48.50   2.50   69.00  in 5.6 days, on 2027-03-07
+
+      Unexplained losses, 2.00 barrels in all:
+        2027-02-27T07:00 to 2027-02-28T07:00: north is 2.00 short.
+      No sign of falling output.
+
+      """
+    expect output("transfer north south 40")
+      .contains("29.00  in 1.7 days, on 2027-03-03. Call a truck!")
+    expect output("transfer north south 20").contains("9.00  may be full now. Call a truck!")
+  })
+}
+
+test "the status says when it has little to go on" with scenarios {
+  with_book("tank north 10ft=120\n", () => {
+    expect output("") == "The tanks haven't been measured yet.\n"
+    first = output("gauge north=1ft,0in --at 2027-01-01T07:00")
+    expect first.contains("Measured 2027-01-01T07:00, 59 days ago") and first.contains("no rate")
+    expect output("gauge north=1ft1in,0in").contains("in over a year")
+  })
+}
