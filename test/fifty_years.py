@@ -1,0 +1,41 @@
+#!/usr/bin/env python3
+"""Runs $PROGRAM on fifty years of daily entries, with tables that have a row for each quarter inch."""
+import datetime
+import os
+import subprocess
+
+DAYS = 50 * 365
+WELLS = {"smith": 7, "jones": 4.6, "creek": 0}
+
+# A quarter inch is 0.29 barrels, so the wells raise a tank by 40 quarters a day.
+table = " ".join(f"{quarter / 4}in={quarter * 29 / 100}" for quarter in range(721))
+lines = [f"tank north {table}", f"tank south {table}"] + [f"well {name}" for name in WELLS]
+north, south, tickets = 100, 100, 0
+for day in range(DAYS + 1):
+    date = datetime.date(1970, 1, 1) + datetime.timedelta(day)
+    if day % 30 == 0:
+        lines += [f"test {date}T06:00 {name} {rate}" for name, rate in WELLS.items()]
+    lines.append(f"gauge {date}T07:00 north={north / 4}in,4in south={south / 4}in,2in hours creek=0")
+    if day == DAYS:
+        break
+    lines.append(f"transfer {date}T09:00 north south 11.60")
+    south += 40
+    if south > 640:
+        tickets += 1
+        lines.append(f"ticket {date}T14:00 {tickets} south 162.40")
+        south -= 560
+
+with open("tankbook.txt", "w") as book:
+    book.write("\n".join(lines))
+
+
+def run(*arguments):
+    return subprocess.check_output([os.environ["PROGRAM"], *arguments], text=True)
+
+
+oil, wells = [line.split() for line in run("report").splitlines() if line.startswith("Total")]
+assert oil[2:6] == [f"{DAYS * 11.6:.2f}", f"{tickets * 162.4:.2f}", "0.00", "0.00"], oil
+assert wells[1:] == [f"{DAYS * 7:.2f}", f"{DAYS * 4.6:.2f}", "0.00", "0.00"], wells
+
+late = run("ticket", "late", "south", "1", "--at", "1990-06-01T15:00")
+assert "Corrected 1990-06-01T07:00 to 1990-06-02T07:00: produced 12.60 (was 11.60)" in late, late
