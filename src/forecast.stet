@@ -2,7 +2,7 @@
 // costs less than a spill.
 import ./book { Book, Measurement }
 import ./ledger { Interval }
-import ./trend { week }
+import ./trend { gauge_error, week }
 import ./units { Barrels, Time }
 
 // A day's measurement may come a few hours early, and one much shorter is mostly gauge error.
@@ -44,7 +44,16 @@ fn fill_rates(record: [Interval]) -> List<F64>? {
   last_day = trend.latest(usable, short_day)
   flow = max(try flow_per_minute(last_week), try flow_per_minute(last_day))
 
-  guide = if last_day.any(interval => liquid_made(interval) > 0) { last_day } else { last_week }
+  // Tanks are often switched as a truck comes, so a clear rise counts even beside a missing ticket.
+  newest = trend.latest(record, short_day)
+  guide = if newest.sum(liquid_made) > gauge_error {
+    newest
+  } else if last_day.sum(liquid_made) > 0 {
+    last_day
+  } else {
+    last_week
+  }
+
   rises =
     List.filled_by(guide[0].tank_gains.size, tank => guide.sum(each => liquid_rise(each, tank)))
   all = rises.sum()

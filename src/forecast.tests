@@ -44,6 +44,11 @@ test "a missing ticket doesn't slow the forecast" {
   expect after("gauge {morning(2)} north=30in,0in south=10in,0in", 2) == "7.0 never"
 }
 
+test "a switch of tanks is followed before the old tank's ticket arrives" {
+  expect after("gauge {morning(2)} north=20in,0in south=20in,0in", 2) == "never 8.0"
+  expect after("gauge {morning(2)} north=20in,0in south=10.25in,0in", 2) == "8.0 never"
+}
+
 test "the faster of the last day and the last week is used" {
   expect days_left(daily_book(days(6, 0) + [10]), 7) == "89.0"
   expect days_left(daily_book(days(6, 7) + [0]), 7) == "143.0"

@@ -107,6 +107,8 @@ fn enter(path: Path, words: List<Text>, note: Str?, now: Time) -> Text {
     + "\n{status.text(added.after, record, now)}"
 }
 
+claim never uses files except [files.read, save_entry]
+
 // The only way that the book is written. Runs take turns, so each is checked against the last.
 fn save_entry(path: Path, words: [Str], note: Str?, now: Time) -> Addition {
   var saved: Addition? = none
@@ -135,7 +137,9 @@ fn main() -> u8 {
       Refusal(refusal) => complain(1, "not saved: {refusal.reason}")
       zone.UnknownZone(unknown) => complain(2, "{unknown}")
       BadLine(line) => complain(2, "line {line.number} of the book: {line.reason}")
-      io.Error(reason) => complain(2, "{reason}")
+      io.Error(error) if error.reason is :missing =>
+        complain(2, "{error}. To start a book, add a tank (see --help)")
+      io.Error(error) => complain(2, "{error}")
     }
   }
 

@@ -56,7 +56,8 @@ test "a report can cover just some dates" with scenarios {
 test "a book that's missing or has a mistake gives no figures" with scenarios {
   with_book(sample + "loss 2027-02-27T16:00 east 1", () => {
     expect run_command("report") == failure(2, "line 9 of the book: there's no tank named east")
-    expect run_command("report --book x") == failure(2, "\"x\": no such file or folder")
+    expect run_command("report --book x")
+      == failure(2, "\"x\": no such file or folder. To start a book, add a tank (see --help)")
   })
 }
 
