@@ -23,3 +23,44 @@
 5. The wells' shares add up to what was produced, and a well that didn't pump gets none.
 6. Oil that's missing from one tank isn't hidden by what the wells put into another, unless a transfer joined them.
 7. An entry that was saved is never lost, and one that was refused changes nothing.
+
+## Other rules that a user would notice
+
+Entries
+- Times are the local clock's, to the minute, with no zone. A command refuses a time in the future.
+- What happens in the same minute as a measurement counts as before it.
+- A pickup, transfer or loss needs a measurement before it. After the last one, it changes only the room and the
+  forecast until the next.
+- A measurement covers all the tanks at once. A tank can join or be left out only while it has no oil, and nothing can
+  be moved from or to it in an interval that lacks either of its readings.
+- A ticket number is used once, whoever the buyer. For a load from two tanks, enter 4471-a and 4471-b.
+- A second pickup, transfer or loss with the same time, tanks and barrels is refused, as is a pickup that's larger than
+  its tank, or a reading above the top of the table.
+- Names and ticket numbers have letters, digits, - and _. Capitals are ignored.
+- Depths have up to three decimals of an inch, or halves, quarters or eighths. Barrels have up to two decimals. To
+  rule out overflow, an entry can't exceed 1,000 feet or a million barrels.
+- Depths between a table's rows follow a straight line, to the nearest hundredth of a barrel.
+- A tank's table applies to all of its history. To use a new table from today on, add the tank under a new name, and
+  transfer the oil to it.
+- A well's hours can exceed the time since the last measurement by at most one.
+
+The record
+- An interval belongs to the date of the measurement that ends it.
+- Every shortfall is an unexplained loss, however small. A leak that's slower than the flow into the same tank can't be
+  seen, and shows as lower production.
+- Drained water needs no entry.
+- An interval is shared by the latest tests made by its end. A well takes no part before its first test, and a test of
+  0 retires it.
+- Production is "unshared" if a well was given hours with no test, or if no tested well pumped.
+
+Warnings
+- A run lists the losses of the 30 days up to the last measurement, or those of a report's dates, and adds up the rest.
+- Rates leave out any interval whose unexplained loss is above both its production and one barrel.
+- Output, or a well's share, is falling if the last 7 days' rate is 20% or more below that of the 28 before. That
+  takes at least 7 days to compare with.
+- A well is weak if its latest test is 20% or more below its previous one, or the best in the year before. That's
+  reported for 90 days.
+- The last interval is pointed out if it made under half or over double what the tests and hours suggest, and is off
+  by more than a barrel.
+- The forecast counts oil and rising water, at the last day's rate or the last week's, whichever is faster. It assumes
+  that the flow keeps going to the tanks that it last went to. It calls for a truck at three days or less.
