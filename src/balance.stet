@@ -64,13 +64,11 @@ fn gains(opening: [Volume], closing: [Volume], movements: [Movement]) -> List<Ba
   var rises = List<Barrels>()
   for tank, oil in closing {
     invariant rises.size == tank and rises.sum() == closing[..tank].sum() - opening[..tank].sum()
-    invariant every i, rise in rises { rise == closing[i] - opening[i] }
 
     rises.push(oil - opening[tank])
   }
 
   for at, movement in movements {
-    invariant rises.size == opening.size
     invariant every tank, rise in rises {
       rise.units == gain_of(opening, closing, movements[..at], tank)
     }
@@ -143,6 +141,8 @@ pub fn settle(opening: [Volume], closing: [Volume], movements: [Movement]) -> Ba
   for tank, gain in tank_gains {
     invariant production >= 0 and missing >= 0
     invariant production - missing + joined == tank_gains[..tank].sum()
+
+    // Each tank so far has gone to one of these two sums.
     invariant production.units == lone_gains(opening, closing, movements, tank)
     invariant joined.units == joined_gain(opening, closing, movements, tank)
     invariant every done in 0..tank {

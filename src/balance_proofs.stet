@@ -59,8 +59,6 @@ proof fn joining_adds_nothing(
 
   if tanks > 0 {
     joining_adds_nothing(opening, closing, moved, movements, at, to, tanks - 1)
-    sum_without(movements, at, each => each.removed_from(tanks - 1))
-    prove if is_in_transfer(others, tanks - 1) { is_in_transfer(movements, tanks - 1) }
   }
 }
 

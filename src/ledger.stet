@@ -92,13 +92,8 @@ pub fn intervals(book: Book) -> List<Interval> {
   var record = List<Interval>()
   for i in 1..book.measurements.size {
     invariant record.size == i - 1
-    invariant measured[0].at.minutes <= measured[i - 1].at.minutes
-    invariant every j, interval in record {
-      interval.start == measured[j].at
-        and interval.end == measured[j + 1].at
-        and interval.balance == balance_between(measured[j], measured[j + 1], book.movements)
-    }
 
+    // The intervals so far have all the pickups up to the measurement that they've reached.
     invariant record.sum(interval => interval.balance.picked_up.units)
       == pickups_between(book.movements, measured[0].at, measured[i - 1].at)
 

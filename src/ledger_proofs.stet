@@ -43,21 +43,4 @@ pub proof fn late_ticket_corrects_its_interval(
       }
     }
   }
-
-  ticket_counts_where_it_happened(movements, at, earlier.at, later.at)
-}
-
-proof fn ticket_counts_where_it_happened(movements: [Movement], at: Size, start: Time, end: Time) {
-  require at < movements.size <= Size.max_items(), movements[at].kind == :pickup
-
-  spec is_inside = start.minutes < movements[at].at.minutes <= end.minutes
-  spec others = movements.without(at)
-  claim pickups_between(movements, start, end)
-    == pickups_between(others, start, end) + if is_inside { movements[at].barrels.units } else { 0 }
-  claim balance.total_of(during(movements, start, end), :known_loss)
-    == balance.total_of(during(others, start, end), :known_loss)
-  claim is_inside or during(movements, start, end) == during(others, start, end)
-
-  prove movements == movements[..at] + [movements[at]] + movements[at + 1..]
-  prove others == movements[..at] + movements[at + 1..]
 }

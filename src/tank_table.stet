@@ -24,11 +24,6 @@ pub fn TankTable.of(given: [Row]) -> TankTable? {
   empty = Row { depth: 0, barrels: 0 }
   var rows: List<Row> = [empty]
   for at, row in given {
-    invariant rows.size >= 1 and rows[0] == empty
-    invariant every i in 0..rows.size {
-      every j in 0..i { rises(rows[j], rows[i]) }
-    }
-
     if at == 0 and row == empty { continue }
     if not rises(rows[rows.size - 1], row) { return none }
     rows.push(row)
