@@ -41,7 +41,7 @@ Entries
   rule out overflow, an entry can't exceed 1,000 feet or a million barrels.
 - Depths between a table's rows follow a straight line, to the nearest hundredth of a barrel.
 - A tank's table applies to all of its history. To use a new table from today on, add the tank under a new name, and
-  transfer the oil to it.
+  transfer the oil to it. Any difference between the two tables then shows once, as production or as a loss.
 - A well's hours can exceed the time since the last measurement by at most one.
 
 The record
