@@ -40,6 +40,11 @@ test "water takes up room, and rising water fills the tank" {
   expect after("gauge {morning(2)} north=80in,0in south=25in,5in", 2) == "never 5.0"
 }
 
+test "water that a tank had when it joined isn't part of the flow" {
+  joined = "tank spare 100in=100\ngauge {morning(2)} north=90in,0in south=10in,0in spare=30in,30in"
+  expect after(joined, 2) == "1.0 never never"
+}
+
 test "a missing ticket doesn't slow the forecast" {
   expect after("gauge {morning(2)} north=30in,0in south=10in,0in", 2) == "7.0 never"
 }

@@ -1,6 +1,7 @@
 // These tests run the real main on a simulated machine, whose clock starts at 2027-03-01T09:00.
 import server/scenarios {
   CommandResult, check_all_or_nothing, check_concurrent, read_file, run_command, start_command,
+  write_file, read_file_bytes,
 }
 
 // In both tanks, each inch is a barrel.
@@ -122,6 +123,14 @@ test "nothing is added to a book that has a mistake" with scenarios {
     expect run_command("tank south 1ft=1")
       == failure(2, "line 1 of the book: 'tnak' isn't a kind of entry")
     expect read_file("tankbook.txt") == "tnak north"
+  })
+}
+
+test "a book that isn't UTF-8 is left alone" with scenarios {
+  with_book("", () => {
+    write_file("tankbook.txt", [0xff, 0xfe])
+    expect run_command("well smith").exit_code == 2
+    expect read_file_bytes("tankbook.txt") == [0xff, 0xfe]
   })
 }
 
