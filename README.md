@@ -85,7 +85,8 @@ Proved, from the point where the book's lines have been read:
 - Moving oil between two tanks and entering a transfer never raises production, even if the amount entered is wrong.
 - Each pickup between the first measurement and the last counts once. Its ticket changes the balance of the interval
   in which the pickup happened, by its barrels, and of no other.
-- A tank's shortfall is an unexplained loss however much the others rose, unless that tank took part in a transfer.
+- Take any tank, or any tanks, that no transfer joined to the rest in an interval. Their shortfall is an unexplained
+  loss however much the rest rose, and their rise is production however much the rest lost.
 - A reading's oil is the table's barrels at the liquid's depth less those at the water's. A depth in the table gives
   that row's barrels, and a deeper one never gives fewer. The straight line between rows is only tested.
 - The wells' shares add up to production, each is within a hundredth of a barrel of its exact share by test and hours,

@@ -25,12 +25,8 @@ spec fn Movement.removed_from(self, tank: Int) -> Int {
   if @tank == tank and @kind is not :transfer(_) { @barrels.units } else { 0 }
 }
 
-pub fn is_in_transfer(movements: [Movement], tank: Int) -> Bool {
-  claim result == any movement in movements {
-    movement.kind is :transfer(to) and (movement.tank == tank or to == tank)
-  }
-
-  movements.any(each => each.kind is :transfer(to) and (each.tank == tank or to == tank))
+pub fn Movement.is_among(self, tanks: Size) -> Bool {
+  @tank < tanks and (@kind is not :transfer(to) or to < tanks)
 }
 
 pub spec fn total_of(movements: [Movement], kind: Kind) -> Int {
@@ -98,72 +94,156 @@ pub fn gains_as_written(
   rises
 }
 
-// The gains of the tanks that stood alone.
-spec fn lone_gains(opening: [Volume], closing: [Volume], movements: [Movement], tanks: Int) -> Int {
-  if tanks <= 0 { return 0 }
-  gain = gain_of(opening, closing, movements, tanks - 1)
-  lone_gains(opening, closing, movements, tanks - 1)
-    + if is_in_transfer(movements, tanks - 1) { 0 } else { max(gain, 0) }
+// Whether no transfer went between a tank that's chosen and one that isn't.
+spec fn stands_apart(chosen: [Bool], movements: [Movement]) -> Bool {
+  every movement in movements {
+    if movement.kind is :transfer(to) { chosen.get(movement.tank) == chosen.get(to) }
+  }
 }
 
-// The net change of the tanks that took part in a transfer.
-spec fn joined_gain(
+// The rise in the chosen tanks together. `chosen` has a Bool for each tank.
+spec fn gain_in(
+  chosen: [Bool],
   opening: [Volume],
   closing: [Volume],
   movements: [Movement],
-  tanks: Int,
 ) -> Int {
-  if tanks <= 0 { return 0 }
-  gain = gain_of(opening, closing, movements, tanks - 1)
-  joined_gain(opening, closing, movements, tanks - 1)
-    + if is_in_transfer(movements, tanks - 1) { gain } else { 0 }
+  is_chosen = chosen.last() else return 0
+  tank = chosen.size - 1
+  gain_in(chosen[..tank], opening, closing, movements)
+    + if is_chosen { gain_of(opening, closing, movements, tank) } else { 0 }
 }
 
-// A tank's gain is production and its shortfall is an unexplained loss. The tanks that took part in
-// a transfer count as one, so that a wrong amount on the transfer can't turn into production.
+// Tanks are in one group if transfers joined them, directly or through other tanks. Returns each
+// tank's leader, which is the tank that stands for its group.
+fn group_leaders(tanks: Size, movements: [Movement]) -> List<Size> {
+  require movements.all(movement => movement.is_among(tanks))
+  claim result.size == tanks
+    and every leader in result { leader < tanks and result[leader] == leader }
+  claim every movement in movements {
+    if movement.kind is :transfer(to) { result[movement.tank] == result[to] }
+  }
+
+  // Nothing but transfers puts tanks in one group.
+  claim every chosen: List<Bool> {
+    if stands_apart(chosen, movements) {
+      every tank, leader in result { chosen.get(tank) == chosen.get(leader) }
+    }
+  }
+
+  var leaders = List<Size>.filled_by(tanks, tank => tank)
+  for at, movement in movements {
+    invariant leaders.size == tanks
+      and every leader in leaders { leader < tanks and leaders[leader] == leader }
+    invariant every done in movements[..at] {
+      if done.kind is :transfer(to) { leaders[done.tank] == leaders[to] }
+    }
+
+    invariant every chosen: List<Bool> {
+      if stands_apart(chosen, movements) {
+        every tank, leader in leaders { chosen.get(tank) == chosen.get(leader) }
+      }
+    }
+
+    :transfer(to) = movement.kind else continue
+    (kept, replaced) = (leaders[movement.tank], leaders[to])
+    leaders = leaders.map(leader => if leader == replaced { kept } else { leader })
+  }
+
+  leaders
+}
+
+// Each group's gain, in its leader's place.
+fn pool(tank_gains: [Barrels], leaders: [Size]) -> List<Barrels> {
+  require leaders.size == tank_gains.size, leaders.all(leader => leader < leaders.size)
+  claim result.size == tank_gains.size and result.sum() == tank_gains.sum()
+  claim every tank, gain in result { gain == 0 or leaders.has(tank) }
+  claim every chosen: List<Bool> {
+    if every tank, leader in leaders { chosen.get(tank) == chosen.get(leader) } {
+      sum_in(chosen, result, leaders.size) == sum_in(chosen, tank_gains, leaders.size)
+    }
+  }
+
+  var pooled = List.filled(tank_gains.size, Barrels(0))
+  for tank, gain in tank_gains {
+    invariant pooled.size == tank_gains.size and pooled.sum() == tank_gains[..tank].sum()
+    invariant every other, held in pooled { held == 0 or leaders.has(other) }
+    invariant every chosen: List<Bool> {
+      if every each, leader in leaders { chosen.get(each) == chosen.get(leader) } {
+        sum_in(chosen, pooled, leaders.size) == sum_in(chosen, tank_gains, tank)
+      }
+    }
+
+    spec before = pooled
+    pooled[leaders[tank]] += gain
+    prove every chosen: List<Bool> {
+      sum_in(chosen, pooled, leaders.size)
+        == sum_in(chosen, before, leaders.size)
+          + if chosen.get(leaders[tank]) == true { gain.units } else { 0 }
+    } by {
+      one_amount_changes(chosen, before, pooled, leaders[tank], leaders.size)
+    }
+  }
+
+  pooled
+}
+
+// A tank's gain is production and its shortfall is an unexplained loss. Tanks that transfers joined
+// count as one, so that a wrong amount on a transfer can't turn into production.
 pub fn settle(opening: [Volume], closing: [Volume], movements: [Movement]) -> Balance {
-  require opening.size == closing.size, movements.all(movement => movement.tank < opening.size)
+  require opening.size == closing.size, movements.all(movement => movement.is_among(opening.size))
   claim result.opening == opening.sum() and result.closing == closing.sum()
   claim result.picked_up.units == total_of(movements, :pickup)
   claim result.known_loss.units == total_of(movements, :known_loss)
-  claim result.production.units
-    == lone_gains(opening, closing, movements, opening.size)
-      + max(joined_gain(opening, closing, movements, opening.size), 0)
 
-  // What's missing from one tank isn't hidden by a rise in another.
-  claim every tank in 0..opening.size {
-    is_in_transfer(movements, tank)
-      or result.unexplained_loss.units >= -gain_of(opening, closing, movements, tank)
+  // Take any tanks that no transfer joined to the rest. What's missing from them isn't hidden by a
+  // rise in the rest, and what they gained isn't hidden by a loss there.
+  claim every chosen: List<Bool> {
+    if chosen.size == opening.size and stands_apart(chosen, movements) {
+      -result.unexplained_loss.units
+        <= gain_in(chosen, opening, closing, movements)
+        <= result.production.units
+    }
   }
 
-  var production: Barrels = 0, missing: Barrels = 0, joined: Barrels = 0
+  // No more is called production than some such tanks really gained.
+  claim any chosen: List<Bool> {
+    chosen.size == opening.size
+      and stands_apart(chosen, movements)
+      and result.production.units == gain_in(chosen, opening, closing, movements)
+  }
+
   tank_gains = gains(opening, closing, movements)
-  for tank, gain in tank_gains {
-    invariant production >= 0 and missing >= 0
-    invariant production - missing + joined == tank_gains[..tank].sum()
+  leaders = group_leaders(opening.size, movements)
+  group_gains = pool(tank_gains, leaders)
 
-    // Each tank so far has gone to one of these two sums.
-    invariant production.units == lone_gains(opening, closing, movements, tank)
-    invariant joined.units == joined_gain(opening, closing, movements, tank)
-    invariant every done in 0..tank {
-      is_in_transfer(movements, done) or missing >= -tank_gains[done]
+  prove every chosen: List<Bool> {
+    if chosen.size == opening.size and stands_apart(chosen, movements) {
+      gain_in(chosen, opening, closing, movements) == sum_in(chosen, group_gains, opening.size)
     }
-
-    if is_in_transfer(movements, tank) {
-      joined += gain
-    } else if gain >= 0 {
-      production += gain
-    } else {
-      missing -= gain
-    }
+  } by {
+    sums_gains(chosen, opening, closing, movements, tank_gains, opening.size)
   }
+
+  prove every chosen: List<Bool> {
+    -group_gains.sum(gain => max(-gain.units, 0))
+      <= sum_in(chosen, group_gains, opening.size)
+      <= group_gains.sum(gain => max(gain.units, 0))
+  } by {
+    between_extremes(chosen, group_gains, opening.size)
+  }
+
+  spec rising = leaders.map(leader => group_gains[leader] > 0)
+  prove stands_apart(rising, movements)
+  proof takes_the_rises(rising, group_gains, opening.size)
+  prove gain_in(rising, opening, closing, movements) == group_gains.sum(gain => max(gain.units, 0))
 
   Balance {
     opening: opening.sum(),
-    production: production + max(joined, 0),
+    production: group_gains.sum(gain => max(gain, 0)),
     picked_up: total(movements, :pickup),
     known_loss: total(movements, :known_loss),
-    unexplained_loss: missing + max(-joined, 0),
+    unexplained_loss: group_gains.sum(gain => max(-gain, 0)),
     closing: closing.sum(),
   }
 }

@@ -29,3 +29,18 @@ test "a transfer isn't production, even if its amount is wrong" {
   expect outcome([100, 20], [50, 65], [transfer]) == (0, 5)
   expect outcome([100, 20, 30], [50, 80, 26], [transfer]) == (10, 4)
 }
+
+test "a shortfall in one pair of tanks isn't hidden by a rise in another pair" {
+  transfers = [movement(0, 10, :transfer(1)), movement(2, 10, :transfer(3))]
+  expect outcome([50, 10, 50, 10], [32, 20, 40, 32], transfers) == (12, 8)
+}
+
+test "oil that's passed along through other tanks isn't production" {
+  links = [
+    movement(0, 10, :transfer(1)),
+    movement(2, 10, :transfer(3)),
+    movement(1, 10, :transfer(2)),
+  ]
+  first = each(0..3)
+  expect outcome([50, 10, 50, 10], [32, 10, 50, 28], links[first..] + links[..first]) == (0, 0)
+}

@@ -1,4 +1,5 @@
-// What a transfer does to an interval's balance, whatever else happened in it.
+// What a transfer does to an interval's balance, whatever else happened in it, and then the lemmas
+// about sums that `pool` and `settle` use.
 part of balance
 
 // Whether `moved` is `stock`, apart from oil that went from one of these tanks to the other.
@@ -20,20 +21,30 @@ pub proof fn transfer_is_never_production(
   movements: [Movement],
   at: Size,
 ) {
-  require opening.size == closing.size, movements.all(movement => movement.tank < opening.size)
+  require opening.size == closing.size, movements.all(movement => movement.is_among(opening.size))
   require at < movements.size
   require movements[at].kind is :transfer(to)
     and is_moved_between(closing, moved, movements[at].tank, to)
   claim settle(opening, moved, movements).production
     <= settle(opening, closing, movements.without(at)).production
 
-  if movements[at].kind is :transfer(to) {
-    joining_adds_nothing(opening, closing, moved, movements, at, to, opening.size)
+  spec others = movements.without(at)
+  prove every chosen: List<Bool> {
+    if chosen.size == opening.size and stands_apart(chosen, movements) {
+      stands_apart(chosen, others)
+        and gain_in(chosen, opening, moved, movements) == gain_in(chosen, opening, closing, others)
+    }
+  } by {
+    if movements[at].kind is :transfer(to) {
+      moving_adds_nothing(chosen, opening, closing, moved, movements, at, to, opening.size)
+    }
   }
 }
 
-// The same, over the first few tanks, which may include only one end of the transfer.
-proof fn joining_adds_nothing(
+// Oil that moves within the chosen tanks, or within the rest, leaves the chosen ones' gain as it
+// was. This is stated for the first few tanks, which may include only one end of the transfer.
+proof fn moving_adds_nothing(
+  chosen: [Bool],
   opening: [Volume],
   closing: [Volume],
   moved: [Volume],
@@ -42,23 +53,19 @@ proof fn joining_adds_nothing(
   to: Size,
   tanks: Size,
 ) {
-  require opening.size == closing.size,
-    tanks <= opening.size,
-    at < movements.size <= Size.max_items()
+  require tanks <= chosen.size == opening.size, opening.size == closing.size, at < movements.size
   require movements[at].kind == :transfer(to),
     is_moved_between(closing, moved, movements[at].tank, to)
+  require chosen[movements[at].tank] == chosen[to]
 
-  spec others = movements.without(at)
   spec shift = rise_if_counted(closing, moved, movements[at].tank, tanks)
     + rise_if_counted(closing, moved, to, tanks)
-  claim lone_gains(opening, moved, movements, tanks) <= lone_gains(opening, closing, others, tanks)
-  claim lone_gains(opening, moved, movements, tanks) + joined_gain(opening, moved, movements, tanks)
-    <= lone_gains(opening, closing, others, tanks)
-      + joined_gain(opening, closing, others, tanks)
-      + shift
+  claim gain_in(chosen[..tanks], opening, moved, movements)
+    == gain_in(chosen[..tanks], opening, closing, movements.without(at))
+      + if chosen[to] { shift } else { 0 }
 
   if tanks > 0 {
-    joining_adds_nothing(opening, closing, moved, movements, at, to, tanks - 1)
+    moving_adds_nothing(chosen, opening, closing, moved, movements, at, to, tanks - 1)
   }
 }
 
@@ -68,4 +75,58 @@ spec fn rise_if_counted(stock: [Volume], moved: [Volume], tank: Int, tanks: Int)
   } else {
     0
   }
+}
+
+// The chosen tanks' amounts, among the first few tanks.
+spec fn sum_in(chosen: [Bool], amounts: [Barrels], tanks: Int) -> Int {
+  if not 0 < tanks <= amounts.size { return 0 }
+  sum_in(chosen, amounts, tanks - 1)
+    + if chosen.get(tanks - 1) == true { amounts[tanks - 1].units } else { 0 }
+}
+
+proof fn one_amount_changes(
+  chosen: [Bool],
+  before: [Barrels],
+  after: [Barrels],
+  at: Size,
+  tanks: Size,
+) {
+  require tanks <= before.size == after.size, at < before.size
+  require every tank in 0..before.size { tank == at or before[tank] == after[tank] }
+  claim sum_in(chosen, after, tanks)
+    == sum_in(chosen, before, tanks)
+      + if at < tanks and chosen.get(at) == true { after[at].units - before[at].units } else { 0 }
+}
+
+proof fn sums_gains(
+  chosen: [Bool],
+  opening: [Volume],
+  closing: [Volume],
+  movements: [Movement],
+  amounts: [Barrels],
+  tanks: Size,
+) {
+  require tanks <= chosen.size == amounts.size
+  require every tank, amount in amounts {
+    amount.units == gain_of(opening, closing, movements, tank)
+  }
+
+  claim gain_in(chosen[..tanks], opening, closing, movements) == sum_in(chosen, amounts, tanks)
+
+  if tanks > 0 {
+    sums_gains(chosen, opening, closing, movements, amounts, tanks - 1)
+  }
+}
+
+proof fn between_extremes(chosen: [Bool], amounts: [Barrels], tanks: Size) {
+  require tanks <= amounts.size
+  claim -amounts[..tanks].sum(each => max(-each.units, 0))
+    <= sum_in(chosen, amounts, tanks)
+    <= amounts[..tanks].sum(each => max(each.units, 0))
+}
+
+proof fn takes_the_rises(chosen: [Bool], amounts: [Barrels], tanks: Size) {
+  require tanks <= amounts.size == chosen.size
+  require every tank, amount in amounts { amount == 0 or chosen[tank] == (amount > 0) }
+  claim sum_in(chosen, amounts, tanks) == amounts[..tanks].sum(each => max(each.units, 0))
 }

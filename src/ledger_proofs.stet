@@ -28,7 +28,7 @@ pub proof fn late_ticket_corrects_its_interval(
   movements: [Movement],
   at: Size,
 ) {
-  require earlier.oil.size == later.oil.size, movements.all(each => each.tank < later.oil.size)
+  require earlier.oil.size == later.oil.size, movements.all(each => each.is_among(later.oil.size))
   require at < movements.size, movements[at].kind == :pickup
 
   spec ticket = movements[at]

@@ -32,6 +32,24 @@ test "a transfer that the tanks disagree with is pointed out" {
   expect losses("transfer 2027-01-01T12:00 north south 38").contains("south is 3.00 short")
 }
 
+test "a transfer between other tanks doesn't excuse a shortfall" {
+  lease = book.parse("""
+    tank a 10ft=120
+    tank b 10ft=120
+    tank c 10ft=120
+    tank d 10ft=120
+    gauge 2027-01-01T07:00 a=50in,0in b=10in,0in c=50in,0in d=10in,0in
+    transfer 2027-01-01T09:00 a b 10
+    transfer 2027-01-01T10:00 c d 10
+    gauge 2027-01-02T07:00 a=32in,0in b=20in,0in c=40in,0in d=32in,0in
+    """)
+  expect text(ledger.intervals(lease), lease.tanks, Period { from: none, to: none }) == """
+    Unexplained losses, 8.00 barrels in all:
+      2027-01-01T07:00 to 2027-01-02T07:00: a is 8.00 short.
+
+    """
+}
+
 test "a loss outside the period is still counted" {
   expect losses("", Period { from: none, to: time.Date.of(2027, 1, 1) }) == """
     Unexplained losses, 30.00 barrels in all:
