@@ -18,7 +18,7 @@
 
 1. The book balances: opening stock plus production, less pickups and losses, is closing stock, to the hundredth of
    a barrel.
-2. Moving oil between tanks never counts as production.
+2. Moving oil between tanks never counts as production, and doesn't lower it either when no oil went missing.
 3. A pickup counts once, in the interval in which it happened, however late its ticket arrives.
 4. Bottom water never counts as oil.
 5. The wells' shares add up to what was produced, and a well that didn't pump gets none.

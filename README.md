@@ -83,6 +83,9 @@ Proved, from the point where the book's lines have been read:
 - Opening stock plus production, less pickups and both kinds of loss, equals closing stock, for each interval and each
   total. An interval's stocks are the measured ones, and production is never negative.
 - Moving oil between two tanks and entering a transfer never raises production, even if the amount entered is wrong.
+  It lowers production by no more than the oil that had gone missing. If none had, it changes no figure of the balance.
+- If no tank is short once the transfers are counted as written, no loss is reported, and all that the tanks gained
+  is production.
 - Each pickup between the first measurement and the last counts once. Its ticket changes the balance of the interval
   in which the pickup happened, by its barrels, and of no other.
 - Take any tank, or any tanks, that no transfer joined to the rest in an interval. Their shortfall is an unexplained

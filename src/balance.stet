@@ -77,6 +77,21 @@ fn gains(opening: [Volume], closing: [Volume], movements: [Movement]) -> List<Ba
   rises
 }
 
+// What the movement added to this tank, if it's a transfer.
+spec fn Movement.moved_into(self, tank: Int) -> Int {
+  :transfer(to) = @kind else return 0
+  (if to == tank { @barrels.units } else { 0 }) - (if @tank == tank { @barrels.units } else { 0 })
+}
+
+spec fn written_gain_of(
+  opening: [Volume],
+  closing: [Volume],
+  movements: [Movement],
+  tank: Int,
+) -> Int {
+  gain_of(opening, closing, movements, tank) - movements.sum(each => each.moved_into(tank))
+}
+
 // The rise in each tank if the transfers were just as written. It shows which tank is short and
 // which is filling, but it has no part in the balance.
 pub fn gains_as_written(
@@ -84,8 +99,21 @@ pub fn gains_as_written(
   closing: [Volume],
   movements: [Movement],
 ) -> List<Barrels> {
+  require opening.size == closing.size, movements.all(movement => movement.is_among(opening.size))
+  claim result.size == opening.size
+  claim every tank, gain in result {
+    gain.units == written_gain_of(opening, closing, movements, tank)
+  }
+
   var rises = gains(opening, closing, movements)
-  for movement in movements {
+  for at, movement in movements {
+    invariant rises.size == opening.size
+    invariant every tank, rise in rises {
+      rise.units
+        == gain_of(opening, closing, movements, tank)
+          - movements[..at].sum(each => each.moved_into(tank))
+    }
+
     :transfer(to) = movement.kind else continue
     rises[movement.tank] += movement.barrels
     rises[to] -= movement.barrels

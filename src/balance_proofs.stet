@@ -1,4 +1,4 @@
-// What a transfer does to an interval's balance, whatever else happened in it, and then the lemmas
+// What transfers do to an interval's balance, whatever else happened in it, and then the lemmas
 // about sums that `pool` and `settle` use.
 part of balance
 
@@ -41,6 +41,34 @@ pub proof fn transfer_is_never_production(
   }
 }
 
+// Nor does a transfer take production away, apart from oil that had gone missing. So on a day when
+// none did, the whole balance is just what it would have been if the oil had stayed where it was.
+pub proof fn transfer_keeps_production(
+  opening: [Volume],
+  closing: [Volume],
+  moved: [Volume],
+  movements: [Movement],
+  at: Size,
+) {
+  require opening.size == closing.size, movements.all(movement => movement.is_among(opening.size))
+  require at < movements.size
+  require movements[at].kind is :transfer(to)
+    and is_moved_between(closing, moved, movements[at].tank, to)
+
+  spec was = settle(opening, closing, movements.without(at))
+  spec now = settle(opening, moved, movements)
+  claim now.production >= was.production - was.unexplained_loss
+  claim now.unexplained_loss <= was.unexplained_loss
+  claim if was.unexplained_loss == 0 { now == was }
+
+  transfer_is_never_production(opening, closing, moved, movements, at)
+  if movements[at].kind is :transfer(to) {
+    from = movements[at].tank
+    prove moved == closing.with_item_at(from, moved[from]).with_item_at(to, moved[to])
+    prove moved.sum() == closing.sum()
+  }
+}
+
 // Oil that moves within the chosen tanks, or within the rest, leaves the chosen ones' gain as it
 // was. This is stated for the first few tanks, which may include only one end of the transfer.
 proof fn moving_adds_nothing(
@@ -75,6 +103,67 @@ spec fn rise_if_counted(stock: [Volume], moved: [Volume], tank: Int, tanks: Int)
   } else {
     0
   }
+}
+
+// If the transfers were entered rightly and no oil went missing, then no tank is short as written.
+// No loss is reported then, and production is all that the tanks gained. Put the other way round,
+// every unexplained loss has a short tank to name.
+pub proof fn right_entries_show_no_loss(
+  opening: [Volume],
+  closing: [Volume],
+  movements: [Movement],
+) {
+  require opening.size == closing.size, movements.all(movement => movement.is_among(opening.size))
+  require every tank in 0..opening.size { written_gain_of(opening, closing, movements, tank) >= 0 }
+
+  spec balance = settle(opening, closing, movements)
+  claim balance.unexplained_loss == 0
+  claim balance.production.units == (closing.sum() - opening.sum()).units + removed(movements)
+
+  spec tank_gains = gains(opening, closing, movements)
+  prove every chosen: List<Bool> {
+    if chosen.size == opening.size and stands_apart(chosen, movements) {
+      gain_in(chosen, opening, closing, movements) <= tank_gains.sum().units
+    }
+  } by {
+    rest_is_not_short(chosen, opening, closing, movements, tank_gains, opening.size)
+  }
+}
+
+// The tanks that aren't chosen gained at least what was moved into them, among the first few tanks.
+proof fn rest_is_not_short(
+  chosen: [Bool],
+  opening: [Volume],
+  closing: [Volume],
+  movements: [Movement],
+  tank_gains: [Barrels],
+  tanks: Size,
+) {
+  require tanks <= chosen.size == tank_gains.size
+  require every tank, gain in tank_gains {
+    gain.units == gain_of(opening, closing, movements, tank)
+      and written_gain_of(opening, closing, movements, tank) >= 0
+  }
+
+  claim tank_gains[..tanks].sum().units - gain_in(chosen[..tanks], opening, closing, movements)
+    >= movements.sum(each => moved_into_rest(each, chosen, tanks))
+
+  if tanks > 0 {
+    rest_is_not_short(chosen, opening, closing, movements, tank_gains, tanks - 1)
+    prove movements.sum(each => moved_into_rest(each, chosen, tanks))
+      == movements.sum(each => moved_into_rest(each, chosen, tanks - 1))
+        + if chosen[tanks - 1] { 0 } else { movements.sum(each => each.moved_into(tanks - 1)) }
+  }
+}
+
+spec fn moved_into_rest(movement: Movement, chosen: [Bool], tanks: Int) -> Int {
+  :transfer(to) = movement.kind else return 0
+  (if to < tanks and chosen.get(to) == false { movement.barrels.units } else { 0 })
+    - (if movement.tank < tanks and chosen.get(movement.tank) == false {
+      movement.barrels.units
+    } else {
+      0
+    })
 }
 
 // The chosen tanks' amounts, among the first few tanks.
