@@ -21,7 +21,8 @@
 2. Moving oil between tanks never counts as production, and doesn't lower it either when no oil went missing.
 3. A pickup counts once, in the interval in which it happened, however late its ticket arrives.
 4. Bottom water never counts as oil.
-5. The wells' shares add up to what was produced, and a well that didn't pump gets none.
+5. The wells' shares add up to what was produced. Each follows that well's own latest test and hours, and a well that
+   didn't pump gets none.
 6. Oil that's missing from one tank isn't hidden by what the wells put into another, unless transfers joined those
    two in that interval, directly or through other tanks.
 7. An entry that was saved is never lost, and one that was refused changes nothing.

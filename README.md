@@ -92,8 +92,9 @@ Proved, from the point where the book's lines have been read:
   loss however much the rest rose, and their rise is production however much the rest lost.
 - A reading's oil is the table's barrels at the liquid's depth less those at the water's. A depth in the table gives
   that row's barrels, and a deeper one never gives fewer. The straight line between rows is only tested.
-- The wells' shares add up to production, each is within a hundredth of a barrel of its exact share by test and hours,
-  and a well that didn't pump gets none. Matching each well with its hours and test is only tested.
+- In each interval the wells' shares add up to production. Each is within a hundredth of a barrel of its exact share,
+  by that well's own latest test and its own hours, and a well that didn't pump gets none. Production is left unshared
+  only if a well pumped with no test, or if no well could have made any.
 - Adding an entry keeps all the text that was in the book.
 
 Only tested: reading the entries and refusing bad or repeated ones, the printed tables, naming the tank that's short,

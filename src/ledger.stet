@@ -4,7 +4,7 @@ import time { Date }
 import ./balance { Balance, Movement }
 import ./book { Book, Measurement }
 import ./units { Barrels, Time }
-import ./wells { Run }
+import ./wells { Run, Well }
 
 part ledger_proofs
 
@@ -18,7 +18,8 @@ pub type Interval {
   pub readonly runs: List<Run>,  // for each well
   pub readonly shares: List<Barrels>?,  // for each well, or none if the production can't be shared
 }
-  claim if @shares is some(barrels) { barrels.sum() == @balance.production }
+  claim (@shares is none) == wells.is_unshareable(@balance.production, @runs)
+  claim if @shares is some(barrels) { wells.is_fair(barrels, @balance.production, @runs) }
 
 pub fn Interval.minutes(self) -> Int { @end.minutes - @start.minutes }
 
@@ -57,9 +58,17 @@ fn water_rise(earlier: Measurement, later: Measurement, tank: Size) -> Barrels {
   if earlier.readings[tank] is none { 0 } else { max(later.water[tank] - earlier.water[tank], 0) }
 }
 
+spec fn has_each_wells_run(interval: Interval, lease_wells: [Well], later: Measurement) -> Bool {
+  interval.runs.size == lease_wells.size and every at, well in lease_wells {
+    at < later.pumped.size
+      and well.has_run(interval.runs[at], interval.start, interval.end, later.pumped[at])
+  }
+}
+
 fn Interval.new(book: Book, earlier: Measurement, later: Measurement) -> Interval {
   claim result.start == earlier.at and result.end == later.at
   claim result.balance == balance_between(earlier, later, book.movements)
+  claim has_each_wells_run(result, book.wells, later)
 
   oil = balance_between(earlier, later, book.movements)
   movements = movements_between(book.movements, earlier.at, later.at)
@@ -81,6 +90,9 @@ pub fn intervals(book: Book) -> List<Interval> {
       and interval.end == measured[i + 1].at
       and interval.balance == balance_between(measured[i], measured[i + 1], book.movements)
   }
+
+  // The runs, which decide the shares, have each well's own latest test and its own hours.
+  claim every i, interval in result { has_each_wells_run(interval, book.wells, measured[i + 1]) }
 
   // No pickup between the first measurement and the last is left out, or counted twice.
   claim if measured.size > 0 {

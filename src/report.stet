@@ -81,7 +81,10 @@ fn well_table(record: [Interval], lease_wells: [Well]) -> Text {
 
 // Each well's share, and then what's unshared.
 fn well_columns(interval: Interval) -> List<Barrels> {
-  claim result.sum() == interval.balance.production
+  claim result.size == interval.runs.size + 1 and result.sum() == interval.balance.production
+  claim every well in 0..interval.runs.size {
+    result[well] == if interval.shares is some(shares) { shares[well] } else { 0 }
+  }
 
   match interval.shares {
     some(shares) => shares + [Barrels(0)]
