@@ -80,6 +80,8 @@ if the output was lost. Warnings don't change it. NOTES.md has the finer rules, 
 
 Proved, from the point where the book's lines have been read:
 
+- Each ticket, transfer and loss goes into the record once, with its own time, tanks and barrels. Each reading, well
+  test and number of hours goes to the tank or well that it names.
 - Opening stock plus production, less pickups and both kinds of loss, equals closing stock, for each interval and each
   total. An interval's stocks are the measured ones, and production is never negative.
 - Moving oil between two tanks and entering a transfer never raises production, even if the amount entered is wrong.
@@ -90,8 +92,9 @@ Proved, from the point where the book's lines have been read:
   in which the pickup happened, by its barrels, and of no other.
 - Take any tank, or any tanks, that no transfer joined to the rest in an interval. Their shortfall is an unexplained
   loss however much the rest rose, and their rise is production however much the rest lost.
-- A reading's oil is the table's barrels at the liquid's depth less those at the water's. A depth in the table gives
-  that row's barrels, and a deeper one never gives fewer. The straight line between rows is only tested.
+- A reading's oil is its own tank's barrels at the liquid's depth less those at the water's. A depth in the table gives
+  that row's barrels, one between rows follows a straight line to the nearest hundredth, and a deeper one never gives
+  fewer.
 - In each interval the wells' shares add up to production. Each is within a hundredth of a barrel of its exact share,
   by that well's own latest test and its own hours, and a well that didn't pump gets none. Production is left unshared
   only if a well pumped with no test, or if no well could have made any.

@@ -27,8 +27,27 @@ pub data BadLine { number: Int, reason: Text }
 
 data Line { number: Int, entry: Entry }
 
+// Whether each tank's oil and water are what its own table gives for its reading.
+spec fn follows_tables(measurement: Measurement, tanks: [Tank]) -> Bool {
+  measurement.readings.size == tanks.size
+    and measurement.oil.size == tanks.size
+    and measurement.water.size == tanks.size
+    and every at, tank in tanks {
+      match measurement.readings[at] {
+        some(reading) => tank.tank_table.contents(reading) is some(held)
+          and held.oil == measurement.oil[at]
+          and held.water == measurement.water[at]
+        none => measurement.oil[at] == 0 and measurement.water[at] == 0
+      }
+    }
+}
+
 // Fails with a line that's wrong. No entry is ever skipped, since the totals would then be wrong.
 pub fn parse(text: Str) -> Book {
+  claim if succeeds {
+    every measurement in result.measurements { follows_tables(measurement, result.tanks) }
+  }
+
   lines = read_lines(text)
   tanks = read_tanks(lines)
   wells = read_wells(lines)
@@ -71,9 +90,30 @@ fn find_tank(tanks: [Tank], name: Str) -> Size {
   tanks.find_where(tank => tank.name == name) else fail refusal("there's no tank named {name}")
 }
 
+spec fn has_own_tests(wells: [Well], lines: [Line]) -> Bool {
+  every well in wells {
+    well.tests == lines.filter_map(line => test_of(line.entry, well.name))
+  }
+}
+
+spec fn test_of(written: Entry, well: Str) -> WellTest? {
+  if written is :well_test(at, name, per_day) and name == well {
+    WellTest { at, per_day }
+  } else {
+    none
+  }
+}
+
 fn read_wells(lines: [Line]) -> List<Well> {
+  // A well has all of its own tests, and no other well's.
+  claim if succeeds { has_own_tests(result, lines) }
+
   var wells = List<Well>()
   for line in lines {
+    invariant every i, well in wells {
+      well.tests.is_empty() and every j in 0..i { wells[j].name != well.name }
+    }
+
     :well(name) = line.entry else continue
     if wells.any(well => well.name == name) {
       fail BadLine { number: line.number, reason: "there's already a well named {name}" }
@@ -82,7 +122,13 @@ fn read_wells(lines: [Line]) -> List<Well> {
     wells.push(Well { name, tests: [] })
   }
 
-  for line in lines {
+  for done, line in lines {
+    invariant every i, well in wells {
+      every j in 0..i { wells[j].name != well.name }
+    }
+
+    invariant has_own_tests(wells, lines[..done])
+
     :well_test(at, name, per_day) = line.entry else continue
     on_line(line.number, () => {
       index = find_well(wells, name)
@@ -100,6 +146,10 @@ fn find_well(wells: [Well], name: Str) -> Size {
 }
 
 fn read_measurements(lines: [Line], tanks: [Tank], wells: [Well]) -> List<Measurement> {
+  claim if succeeds {
+    every measurement in result { follows_tables(measurement, tanks) }
+  }
+
   var numbered = List<(Int, Measurement)>()
   for line in lines {
     :gauge(gauge) = line.entry else continue
@@ -118,6 +168,27 @@ fn read_measurements(lines: [Line], tanks: [Tank], wells: [Well]) -> List<Measur
 }
 
 fn measure(gauge: Gauge, tanks: [Tank], wells: [Well]) -> Measurement {
+  claim if succeeds { result.at == gauge.at and follows_tables(result, tanks) }
+
+  // Each reading goes to the tank that it names, and each well's hours to that well.
+  claim if succeeds {
+    every name, reading in gauge.readings {
+      any at, tank in tanks { tank.name == name and result.readings[at] == reading }
+    }
+  }
+
+  claim if succeeds {
+    result.pumped.size == wells.size and every at, well in wells {
+      result.pumped[at] is none or result.pumped[at] == gauge.pumped.get(well.name)
+    }
+  }
+
+  claim if succeeds {
+    every name, minutes in gauge.pumped {
+      any at, well in wells { well.name == name and result.pumped[at] == minutes }
+    }
+  }
+
   var readings = List<Reading?>.filled(tanks.size, none)
   var oil = List.filled(tanks.size, Volume(0)), water = List.filled(tanks.size, Volume(0))
   for name, reading in gauge.readings {
@@ -168,6 +239,11 @@ fn check_hours(earlier: Measurement, later: Measurement, wells: [Well]) {
 }
 
 fn read_movements(lines: [Line], tanks: [Tank], measurements: [Measurement]) -> List<Movement> {
+  // No ticket, transfer or loss is dropped, and none is counted twice.
+  claim if succeeds {
+    result == lines.filter_map(line => movement_in(line.entry, tanks) catch _ { none })
+  }
+
   var ticket_lines = Map<Text, Int>(), movement_lines = Map<Movement, Int>()
   for line in lines {
     on_line(line.number, () => {
@@ -192,7 +268,25 @@ fn read_movements(lines: [Line], tanks: [Tank], measurements: [Measurement]) -> 
   movement_lines.keys()
 }
 
+spec fn is_written_as(movement: Movement, written: Entry, tanks: [Tank]) -> Bool {
+  if movement.tank >= tanks.size { return false }
+  tank = tanks[movement.tank].name
+  (at, barrels) = (movement.at, movement.barrels)
+  match movement.kind {
+    :pickup => written is :ticket(_, number, _, _) and written == :ticket(at, number, tank, barrels)
+    :known_loss => written == :loss(at, tank, barrels)
+    :transfer(to) => to < tanks.size and written == :transfer(at, tank, tanks[to].name, barrels)
+  }
+}
+
 fn movement_in(written: Entry, tanks: [Tank]) -> Movement? {
+  claim if succeeds {
+    (result is not none)
+      == (written is :ticket(_, _, _, _) | :loss(_, _, _) | :transfer(_, _, _, _))
+  }
+
+  claim if succeeds and result is some(movement) { is_written_as(movement, written, tanks) }
+
   match written {
     :ticket(at, _, tank, barrels) => Movement {
       at,

@@ -21,6 +21,8 @@ fn rises(lower: Row, upper: Row) -> Bool {
 
 // Returns none unless the depths and the barrels both rise. The row for an empty tank is optional.
 pub fn TankTable.of(given: [Row]) -> TankTable? {
+  claim if result is some(tank) { tank.rows == given or tank.rows[1..] == given }
+
   empty = Row { depth: 0, barrels: 0 }
   var rows: List<Row> = [empty]
   for at, row in given {
@@ -32,13 +34,26 @@ pub fn TankTable.of(given: [Row]) -> TankTable? {
   if rows.size < 2 { none } else { TankTable { rows } }
 }
 
-pub fn TankTable.top(self) -> Row { @rows[@rows.size - 1] }
+pub fn TankTable.top(self) -> Row {
+  claim @rows.has(result)
+    and @rows.all(row => row.depth <= result.depth and row.barrels <= result.barrels)
+
+  @rows[@rows.size - 1]
+}
+
+spec fn is_on_line(lower: Row, upper: Row, depth: Depth, barrels: Volume) -> Bool {
+  height = upper.depth - lower.depth
+  error = (barrels.units - lower.barrels.units) * height
+    - (upper.barrels.units - lower.barrels.units) * (depth - lower.depth)
+  -height <= 2 * error <= height
+}
 
 // Follows a straight line between two rows, to the nearest hundredth of a barrel.
 fn interpolate(lower: Row, upper: Row, depth: Depth) -> Volume {
   require rises(lower, upper), lower.depth <= depth <= upper.depth
   claim lower.barrels <= result <= upper.barrels
   claim if depth == upper.depth { result == upper.barrels }
+  claim is_on_line(lower, upper, depth, result)
 
   height = upper.depth - lower.depth
   held = (upper.barrels - lower.barrels).units
@@ -57,6 +72,13 @@ pub fn TankTable.barrels_at(self, depth: Depth) -> Volume {
 
   claim every row in @rows {
     if row.depth >= depth { row.barrels >= result }
+  }
+
+  // Between two rows, it's within half a hundredth of a barrel of the straight line.
+  claim every i in 1..@rows.size {
+    if @rows[i - 1].depth < depth <= @rows[i].depth {
+      is_on_line(@rows[i - 1], @rows[i], depth, result)
+    }
   }
 
   above = @rows.partition_point(row => row.depth < depth)
