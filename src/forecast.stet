@@ -2,26 +2,32 @@
 // costs less than a spill.
 import ./book { Book, Measurement }
 import ./ledger { Interval }
-import ./trend { gauge_error, week }
+import ./trend { Rate, gauge_error, week }
 import ./units { Barrels, Time }
 
 // A day's measurement may come a few hours early, and one much shorter is mostly gauge error.
 const short_day = 20 * 60
 
-// How long each tank has from now, which is none if it isn't filling, and negative if it's overdue.
-// Returns none if the record doesn't yet show how fast the tanks fill.
-pub fn minutes_left(lease: Book, record: [Interval], now: Time) -> List<F64?>? {
-  last = try lease.measurements.last()
-  rates = try fill_rates(record)
-  elapsed = F64(now.minutes - last.at.minutes)
+// `full_in` counts from now, and is negative if the tank is overdue. It's `unknown` until the
+// record shows how fast the tanks fill.
+pub type Outlook = full_in(minutes: Int) | not_filling | unknown
+
+pub fn outlooks(lease: Book, last: Measurement, record: [Interval], now: Time) -> List<Outlook> {
+  rates = fill_rates(record)
   List.filled_by(
     lease.tanks.size,
-    tank => minutes_to_fill(room(lease, last, tank), rates[tank]).map(minutes => minutes - elapsed),
+    tank => outlook(lease, last, tank, rates.map(all => all[tank]), now),
   )
 }
 
-fn minutes_to_fill(space: Barrels, rate: F64) -> F64? {
-  if space <= 0 { 0 } else if rate > 0 { F64(space) / rate } else { none }
+fn outlook(lease: Book, last: Measurement, tank: Size, rate: Rate?, now: Time) -> Outlook {
+  // A measurement that's dated in the future gives the tank no more time.
+  elapsed = max(now.minutes - last.at.minutes, 0)
+  space = room(lease, last, tank)
+  if space <= 0 { return :full_in(-elapsed) }
+  flow = rate else return :unknown
+  if flow.barrels <= 0 { return :not_filling }
+  :full_in(Int(i128(space.units) * flow.minutes / flow.barrels.units) - elapsed)
 }
 
 // The room at the last measurement, with what's been entered since but without the wells' flow.
@@ -36,13 +42,13 @@ pub fn room(lease: Book, last: Measurement, tank: Size) -> Barrels {
   space
 }
 
-// The barrels a minute that flow into each tank. The flow is the last week's or the last day's,
+// How fast each tank fills. The flow is the last week's or the last day's,
 // whichever is faster, and it goes where the last day's went, since the family switches tanks.
-fn fill_rates(record: [Interval]) -> List<F64>? {
+fn fill_rates(record: [Interval]) -> List<Rate>? {
   usable = record.filter(interval => trend.shows_production(interval))
   last_week = trend.latest(usable, week)
   last_day = trend.latest(usable, short_day)
-  flow = max(try flow_per_minute(last_week), try flow_per_minute(last_day))
+  flow = faster(try trend.rate(last_week, liquid_made), try trend.rate(last_day, liquid_made))
 
   // Tanks are often switched as a truck comes, so a clear rise counts even beside a missing ticket.
   newest = trend.latest(record, short_day)
@@ -57,12 +63,24 @@ fn fill_rates(record: [Interval]) -> List<F64>? {
   rises =
     List.filled_by(guide[0].tank_gains.size, tank => guide.sum(each => liquid_rise(each, tank)))
   all = rises.sum()
-  rises.map(rise => if rise > 0 { flow * F64(rise) / F64(all) } else { 0 })
+  rises.map(rise => part_of(flow, rise, all))
 }
 
-fn flow_per_minute(record: [Interval]) -> F64? {
-  rate = try trend.rate(record, liquid_made)
-  F64(rate.barrels) / F64(rate.minutes)
+fn faster(one: Rate, other: Rate) -> Rate {
+  if i128(one.barrels.units) * other.minutes >= i128(other.barrels.units) * one.minutes {
+    one
+  } else {
+    other
+  }
+}
+
+fn part_of(flow: Rate, rise: Barrels, all: Barrels) -> Rate {
+  if rise <= 0 { return Rate { ..flow, barrels: 0 } }
+  Rate {
+    ..flow,
+    barrels: flow.barrels.mul_div(rise.units, all.units, :ceiling)
+      else panic("a part is no more than the whole"),
+  }
 }
 
 // Water isn't production, but it fills a tank just the same.

@@ -10,8 +10,16 @@ const two_tanks = """
 
 // The days left in each tank, on this day's morning.
 fn days_left(lease: Book, today: Int) -> Text {
-  found = minutes_left(lease, ledger.intervals(lease), morning(today)) else return "unknown"
-  found.map(each => each.map(minutes => (minutes / 1440).to_fixed(1)) else "never").join(" ")
+  last = lease.measurements[lease.measurements.size - 1]
+  outlooks(lease, last, ledger.intervals(lease), morning(today)).map(days_text).join(" ")
+}
+
+fn days_text(found: Outlook) -> Text {
+  match found {
+    :full_in(minutes) => (F64(minutes) / 1440).to_fixed(1)
+    :not_filling => "never"
+    :unknown => "unknown"
+  }
 }
 
 fn after(lines: Str, today: Int) -> Text { days_left(book.parse(two_tanks + lines), today) }
@@ -62,4 +70,8 @@ test "the faster of the last day and the last week is used" {
 test "there's no forecast from one measurement, and none of filling without any flow" {
   expect days_left(daily_book([]), 0) == "unknown"
   expect days_left(daily_book(days(3, 0)), 3) == "never"
+}
+
+test "a measurement that's dated in the future gives a tank no more time" {
+  expect after("gauge {morning(2)} north=90in,0in south=100in,0in", -400) == "1.0 0.0"
 }

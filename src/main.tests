@@ -219,3 +219,9 @@ test "the status says when it has little to go on" with scenarios {
     expect output("gauge north=1ft1in,0in").contains("in over a year")
   })
 }
+
+test "a full tank calls for a truck even before there's a rate" with scenarios {
+  with_book("tank north 10ft=120\n", () => {
+    expect output("gauge north=10ft,4in").contains("0.00  may be full now. Call a truck!")
+  })
+}

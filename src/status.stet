@@ -2,7 +2,7 @@
 import unicode
 import ./book { Book, Measurement }
 import ./decline
-import ./forecast
+import ./forecast { Outlook }
 import ./ledger { Interval, Period }
 import ./losses
 import ./units { Time, depth_text, minutes_per_day }
@@ -16,29 +16,23 @@ const farthest_forecast_days = 365
 pub fn text(lease: Book, record: [Interval], now: Time, period: Period? = none) -> Text {
   last = lease.measurements.last() else return "The tanks haven't been measured yet.\n"
   recent = Period { from: last.at.date().plus_days(1 - days_of_losses), to: none }
-  tanks_text(lease, last, forecast.minutes_left(lease, record, now), now)
+  tanks_text(lease, last, forecast.outlooks(lease, last, record, now), now)
     + "\n"
     + losses.text(record, lease.tanks, period else recent)
     + output_text(lease, record, now)
 }
 
-fn tanks_text(lease: Book, last: Measurement, minutes_left: List<F64?>?, now: Time) -> Text {
+fn tanks_text(lease: Book, last: Measurement, outlooks: [Outlook], now: Time) -> Text {
   var rows: List<List<Text>> = [["Tank", "Depth", "Oil", "Water", "Room", "Full"]]
   for at, tank in lease.tanks {
     reading = last.readings[at] else continue
-    full = if minutes_left is some(known) {
-      full_text(known[at], now)
-    } else {
-      "no rate to go by yet"
-    }
-
     rows.push([
       tank.name,
       depth_text(reading.depth),
       "{last.oil[at]}",
       "{last.water[at]}",
       "{forecast.room(lease, last, at)}",
-      full,
+      full_text(outlooks[at], now),
     ])
   }
 
@@ -50,11 +44,15 @@ fn tanks_text(lease: Book, last: Measurement, minutes_left: List<F64?>?, now: Ti
 }
 
 // The days are rounded down.
-fn full_text(minutes_left: F64?, now: Time) -> Text {
-  exact = minutes_left else return "not filling"
-  if exact < 1 { return "may be full now. Call a truck!" }
-  if exact > F64(farthest_forecast_days * minutes_per_day) { return "in over a year" }
-  minutes = exact.round().to_int() else panic("it's within a year")
+fn full_text(outlook: Outlook, now: Time) -> Text {
+  minutes = match outlook {
+    :full_in(left) => left
+    :not_filling => return "not filling"
+    :unknown => return "no rate to go by yet"
+  }
+
+  if minutes < 1 { return "may be full now. Call a truck!" }
+  if minutes > farthest_forecast_days * minutes_per_day { return "in over a year" }
   tenths = minutes * 10 / minutes_per_day
   date = Time { minutes: now.minutes + minutes }.date()
   call = if minutes <= truck_notice_days * minutes_per_day { ". Call a truck!" } else { "" }
