@@ -26,6 +26,8 @@
 6. Oil that's missing from one tank isn't hidden by what the wells put into another, unless transfers joined those
    two in that interval, directly or through other tanks.
 7. An entry that was saved is never lost, and one that was refused changes nothing.
+8. A tank's room is never more than the tank holds above its water. At the rate that it's filling, a tank doesn't run
+   over before the time that's forecast. A truck is called for three days before that, or at once if there's no room.
 
 ## Other rules that a user would notice
 
@@ -66,4 +68,8 @@ Warnings
 - The last interval is pointed out if it made under half or over double what the tests and hours suggest, and is off
   by more than a barrel.
 - The forecast counts oil and rising water, at the last day's rate or the last week's, whichever is faster. It assumes
-  that the flow keeps going to the tanks that it last went to. It calls for a truck at three days or less.
+  that the flow keeps going to the tanks that it last went to.
+- Since the last measurement, an entry can do no more than empty its tank, and the tank fills again from then. Within
+  a minute, oil is taken to leave before any arrives.
+- If the book was edited to hold a time in the future, oil that leaves then makes no room until that time, and a
+  measurement then gives a tank no extra days.

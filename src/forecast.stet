@@ -1,5 +1,6 @@
 // Predicts when each tank will fill. Where it has a choice it errs early, since an early truck
 // costs less than a spill.
+import ./balance { Movement }
 import ./book { Book, Measurement }
 import ./ledger { Interval }
 import ./trend { Rate, gauge_error, week }
@@ -23,23 +24,47 @@ pub fn outlooks(lease: Book, last: Measurement, record: [Interval], now: Time) -
 fn outlook(lease: Book, last: Measurement, tank: Size, rate: Rate?, now: Time) -> Outlook {
   // A measurement that's dated in the future gives the tank no more time.
   elapsed = max(now.minutes - last.at.minutes, 0)
-  space = room(lease, last, tank)
-  if space <= 0 { return :full_in(-elapsed) }
+  if room(lease, last, tank, now) <= 0 { return :full_in(-elapsed) }
   flow = rate else return :unknown
   if flow.barrels <= 0 { return :not_filling }
-  :full_in(Int(i128(space.units) * flow.minutes / flow.barrels.units) - elapsed)
+  space = room_for_flow(lease, last, tank, flow, now)
+  :full_in(Int(space * flow.minutes / flow.barrels.units) - elapsed)
 }
 
 // The room at the last measurement, with what's been entered since but without the wells' flow.
-pub fn room(lease: Book, last: Measurement, tank: Size) -> Barrels {
-  var space = lease.tanks[tank].tank_table.top().barrels - last.oil[tank] - last.water[tank]
-  for movement in lease.movements {
-    if movement.at <= last.at { continue }
-    if movement.tank == tank { space += movement.barrels }
-    if movement.kind == :transfer(tank) { space -= movement.barrels }
+pub fn room(lease: Book, last: Measurement, tank: Size, now: Time) -> Barrels {
+  Barrels.units(Int(room_for_flow(lease, last, tank, Rate { barrels: 0, minutes: 1 }, now)))
+}
+
+// How many hundredths of a barrel can flow in, counting from the last measurement, until the tank
+// is full. Whatever an entry says, it can do no more than empty the tank of the oil that it had
+// then.
+fn room_for_flow(lease: Book, last: Measurement, tank: Size, flow: Rate, now: Time) -> i128 {
+  when_empty = i128((lease.tanks[tank].tank_table.top().barrels - last.water[tank]).units)
+  var space = when_empty - last.oil[tank].units
+  var entered = lease.movements.filter(movement => is_counted(movement, tank, last.at, now))
+
+  // Within a minute, oil is taken to leave before any arrives, since that leaves less room.
+  entered.sort_by_int(
+    movement => 2 * movement.at.minutes + if movement.tank == tank { 0 } else { 1 }
+  )
+  for movement in entered {
+    if movement.tank == tank {
+      flowed = i128(flow.barrels.units) * (movement.at.minutes - last.at.minutes) / flow.minutes
+      space = min(space + movement.barrels.units, when_empty + flowed)
+    } else {
+      space -= movement.barrels.units
+    }
   }
 
   space
+}
+
+// Oil hasn't left if it's dated in the future. Otherwise a ticket with a mistyped year would add
+// its barrels to the room after every measurement.
+fn is_counted(movement: Movement, tank: Size, measured: Time, now: Time) -> Bool {
+  movement.at > measured
+    and if movement.tank == tank { movement.at <= now } else { movement.kind == :transfer(tank) }
 }
 
 // How fast each tank fills. The flow is the last week's or the last day's,

@@ -225,3 +225,10 @@ test "a full tank calls for a truck even before there's a rate" with scenarios {
     expect output("gauge north=10ft,4in").contains("0.00  may be full now. Call a truck!")
   })
 }
+
+test "tickets can't make more room than the tank has" with scenarios {
+  with_book("tank north 15ft=180\ngauge 2027-02-01T07:00 north=160in,0in\n", () => {
+    _ = output("ticket 1 north 170 --at 2027-02-03T12:00")
+    expect output("ticket 2 north 170 --at 2027-02-20T12:00").contains("160.00   0.00  180.00")
+  })
+}

@@ -31,7 +31,7 @@ fn tanks_text(lease: Book, last: Measurement, outlooks: [Outlook], now: Time) ->
       depth_text(reading.depth),
       "{last.oil[at]}",
       "{last.water[at]}",
-      "{forecast.room(lease, last, at)}",
+      "{forecast.room(lease, last, at, now)}",
       full_text(outlooks[at], now),
     ])
   }
