@@ -6,6 +6,8 @@ import ./ledger { Interval }
 import ./trend { Rate, gauge_error, week }
 import ./units { Barrels, Time }
 
+part forecast_proofs
+
 // A day's measurement may come a few hours early, and one much shorter is mostly gauge error.
 const short_day = 20 * 60
 
@@ -22,6 +24,20 @@ pub fn outlooks(lease: Book, last: Measurement, record: [Interval], now: Time) -
 }
 
 fn outlook(lease: Book, last: Measurement, tank: Size, rate: Rate?, now: Time) -> Outlook {
+  spec is_filling = rate is some(speed) and speed.barrels > 0
+  claim (result is :full_in(_)) == (is_filling or not has_room(lease, last, tank, now))
+  claim if result is :unknown { rate is none }
+  claim if not has_room(lease, last, tank, now) { result is :full_in(left) and left <= 0 }
+
+  // The tank doesn't run over before that time, and a minute later it's full.
+  claim if result is :full_in(left) and left > 0 {
+    rate is some(speed) and lasts(lease, last, tank, speed, now, left, 0)
+  }
+
+  claim if result is :full_in(left) and has_room(lease, last, tank, now) {
+    rate is some(speed) and not lasts(lease, last, tank, speed, now, left + 1, 1)
+  }
+
   // A measurement that's dated in the future gives the tank no more time.
   elapsed = max(now.minutes - last.at.minutes, 0)
   if room(lease, last, tank, now) <= 0 { return :full_in(-elapsed) }
@@ -33,6 +49,17 @@ fn outlook(lease: Book, last: Measurement, tank: Size, rate: Rate?, now: Time) -
 
 // The room at the last measurement, with what's been entered since but without the wells' flow.
 pub fn room(lease: Book, last: Measurement, tank: Size, now: Time) -> Barrels {
+  claim result <= lease.tanks[tank].tank_table.top().barrels - last.water[tank]
+
+  // It's the least that the measurement and the entries allow, and no less.
+  claim every start: Int {
+    if is_start(start, last, now) { result.units <= room_from(lease, last, tank, start, now) }
+  }
+
+  claim any start: Int {
+    is_start(start, last, now) and result.units == room_from(lease, last, tank, start, now)
+  }
+
   Barrels.units(Int(room_for_flow(lease, last, tank, Rate { barrels: 0, minutes: 1 }, now)))
 }
 
@@ -40,6 +67,20 @@ pub fn room(lease: Book, last: Measurement, tank: Size, now: Time) -> Barrels {
 // is full. Whatever an entry says, it can do no more than empty the tank of the oil that it had
 // then.
 fn room_for_flow(lease: Book, last: Measurement, tank: Size, flow: Rate, now: Time) -> i128 {
+  require flow.barrels >= 0
+  claim tank < min(lease.tanks.size, min(last.oil.size, last.water.size))
+  claim every start: Int {
+    if is_start(start, last, now) {
+      result <= room_from(lease, last, tank, start, now) + flow_in(flow, start - last.at.minutes)
+    }
+  }
+
+  claim any start: Int {
+    is_start(start, last, now)
+      and result
+        == room_from(lease, last, tank, start, now) + flow_in(flow, start - last.at.minutes)
+  }
+
   when_empty = i128((lease.tanks[tank].tank_table.top().barrels - last.water[tank]).units)
   var space = when_empty - last.oil[tank].units
   var entered = lease.movements.filter(movement => is_counted(movement, tank, last.at, now))
@@ -48,12 +89,45 @@ fn room_for_flow(lease: Book, last: Measurement, tank: Size, flow: Rate, now: Ti
   entered.sort_by_int(
     movement => 2 * movement.at.minutes + if movement.tank == tank { 0 } else { 1 }
   )
-  for movement in entered {
+  spec oil = last.oil[tank].units
+  spec var emptied = last.at.minutes
+  for done, movement in entered {
+    invariant every start: Int {
+      if is_start(start, last, now) {
+        space <= space_from(entered[..done], tank, when_empty, oil, flow, last.at, start, now)
+      }
+    }
+
+    invariant is_start(emptied, last, now)
+      and space == space_from(entered[..done], tank, when_empty, oil, flow, last.at, emptied, now)
+    invariant emptied == last.at.minutes or (done > 0 and emptied <= entered[done - 1].at.minutes)
+
+    prove every start: Int {
+      if is_start(start, last, now)
+          and (movement.at.minutes < start
+            or (movement.at.minutes == start and movement.tank == tank)) {
+        entered[..done].sum(each => change(each, tank, last.at, start, now)) == 0
+      }
+    }
+
     if movement.tank == tank {
       flowed = i128(flow.barrels.units) * (movement.at.minutes - last.at.minutes) / flow.minutes
+      spec emptied = if space + movement.barrels.units > when_empty + flowed {
+        movement.at.minutes
+      } else {
+        emptied
+      }
+
       space = min(space + movement.barrels.units, when_empty + flowed)
     } else {
       space -= movement.barrels.units
+    }
+  }
+
+  prove every start: Int {
+    if is_start(start, last, now) {
+      entered.sum(each => change(each, tank, last.at, start, now))
+        == lease.movements.sum(each => change(each, tank, last.at, start, now))
     }
   }
 

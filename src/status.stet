@@ -45,6 +45,8 @@ fn tanks_text(lease: Book, last: Measurement, outlooks: [Outlook], now: Time) ->
 
 // The days are rounded down.
 fn full_text(outlook: Outlook, now: Time) -> Text {
+  claim if outlook is :full_in(left) and left <= 3 * 24 * 60 { result.ends_with("Call a truck!") }
+
   minutes = match outlook {
     :full_in(left) => left
     :not_filling => return "not filling"
