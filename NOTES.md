@@ -28,6 +28,7 @@
 7. An entry that was saved is never lost, and one that was refused changes nothing.
 8. A tank's room is never more than the tank holds above its water. At the rate that it's filling, a tank doesn't run
    over before the time that's forecast. A truck is called for three days before that, or at once if there's no room.
+   A tank that rose by over a barrel in the last day is never taken to fill more slowly than that.
 
 ## Other rules that a user would notice
 
@@ -60,7 +61,8 @@ The record
 
 Warnings
 - A run lists the losses of the 30 days up to the last measurement, or those of a report's dates, and adds up the rest.
-- Rates leave out any interval whose unexplained loss is above both its production and one barrel.
+- Rates leave out any interval whose unexplained loss is above both its production and one barrel. A tank's own rise
+  in the last day still counts for its forecast, with transfers taken as written.
 - Output, or a well's share, is falling if the last 7 days' rate is 20% or more below that of the 28 before. That
   takes at least 7 days to compare with.
 - A well is weak if its latest test is 20% or more below its previous one, or the best in the year before. That's

@@ -16,11 +16,61 @@ const short_day = 20 * 60
 pub type Outlook = full_in(minutes: Int) | not_filling | unknown
 
 pub fn outlooks(lease: Book, last: Measurement, record: [Interval], now: Time) -> List<Outlook> {
-  rates = fill_rates(record)
+  // Whatever else the record shows, a tank that rose by over a barrel in a last interval of 20
+  // hours or more doesn't run over before its forecast if it keeps on like that.
+  claim if record.last() is some(day) and day.end.minutes - day.start.minutes >= 20 * 60 {
+    every tank, found in result {
+      if clear_rise(day, tank) is some(speed) {
+        found is :full_in(left) and (left <= 0 or lasts(lease, last, tank, speed, now, left, 0))
+      }
+    }
+  }
+
+  shares = shares_of_flow(record)
+  newest = trend.latest(record, short_day)
   List.filled_by(
     lease.tanks.size,
-    tank => outlook(lease, last, tank, rates.map(all => all[tank]), now),
+    tank => tank_outlook(lease, last, tank, shares.map(all => all[tank]), newest, now),
   )
+}
+
+fn tank_outlook(
+  lease: Book,
+  last: Measurement,
+  tank: Size,
+  share: Rate?,
+  newest: [Interval],
+  now: Time,
+) -> Outlook {
+  claim if newest.size == 1 and clear_rise(newest[0], tank) is some(speed) {
+    result is :full_in(left) and (left <= 0 or lasts(lease, last, tank, speed, now, left, 0))
+  }
+
+  rate = fill_rate(share, newest, tank)
+  found = outlook(lease, last, tank, rate, now)
+  proof {
+    if rate is some(fast)
+        and newest.size == 1
+        and clear_rise(newest[0], tank) is some(slow)
+        and found is :full_in(left)
+        and left > 0 {
+      slower_flow_lasts(lease, last, tank, fast, slow, now, left)
+    }
+  }
+
+  found
+}
+
+// The flow leaves out days with a missing ticket, so it can be slower than a tank's own rise.
+fn fill_rate(share: Rate?, newest: [Interval], tank: Size) -> Rate? {
+  claim if newest.size == 1 and clear_rise(newest[0], tank) is some(speed) {
+    result is some(rate) and is_as_fast(rate, speed)
+  }
+
+  claim if share is some(speed) { result is some(rate) and is_as_fast(rate, speed) }
+
+  own = trend.rate(newest, each => liquid_rise(each, tank)) else return share
+  if own.barrels > gauge_error { faster(share else own, own) } else { share }
 }
 
 fn outlook(lease: Book, last: Measurement, tank: Size, rate: Rate?, now: Time) -> Outlook {
@@ -141,9 +191,9 @@ fn is_counted(movement: Movement, tank: Size, measured: Time, now: Time) -> Bool
     and if movement.tank == tank { movement.at <= now } else { movement.kind == :transfer(tank) }
 }
 
-// How fast each tank fills. The flow is the last week's or the last day's,
+// Each tank's share of the flow. The flow is the last week's or the last day's,
 // whichever is faster, and it goes where the last day's went, since the family switches tanks.
-fn fill_rates(record: [Interval]) -> List<Rate>? {
+fn shares_of_flow(record: [Interval]) -> List<Rate>? {
   usable = record.filter(interval => trend.shows_production(interval))
   last_week = trend.latest(usable, week)
   last_day = trend.latest(usable, short_day)

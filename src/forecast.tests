@@ -99,6 +99,27 @@ test "a switch of tanks is followed before the old tank's ticket arrives" {
   expect after("gauge {morning(2)} north=20in,0in south=10.25in,0in", 2) == "8.0 never"
 }
 
+test "a tank fills no slower than it just rose, even beside a missing ticket" {
+  expect after("gauge {morning(2)} north=20in,0in south=40in,0in", 2) == "never 2.0"
+  expect after(
+    "transfer 1970-01-02T09:00 north south 5\ngauge {morning(2)} north=20in,0in south=25in,0in",
+    2,
+  ) == "8.0 7.5"
+}
+
+test "a clear rise gives a forecast, even if the rest of the record shows no flow" {
+  first_day = """
+    tank north 100in=100
+    tank south 100in=100
+    gauge {morning(1)} north=70in,0in south=10in,0in
+    gauge {morning(2)} north=5in,0in south=20in,0in
+
+    """
+  expect days_left(book.parse(first_day), 2) == "unknown 8.0"
+  idle_before = first_day + "gauge {morning(0)} north=70in,0in south=10in,0in"
+  expect days_left(book.parse(idle_before), 2) == "never 8.0"
+}
+
 test "the faster of the last day and the last week is used" {
   expect days_left(daily_book(days(6, 0) + [10]), 7) == "89.0"
   expect days_left(daily_book(days(6, 7) + [0]), 7) == "143.0"

@@ -23,8 +23,17 @@ pub fn length(record: [Interval]) -> Int { record.sum(each => each.minutes()) }
 
 // The fewest intervals at the end of the record that last this long, or else all of them.
 pub fn latest(record: [Interval], minutes: Int) -> [Interval] {
+  claim if record.last() is some(last) and last.end.minutes - last.start.minutes >= minutes > 0 {
+    result == record[record.size - 1..]
+  }
+
   var first = record.size, covered = 0
   while first > 0 and covered < minutes {
+    invariant if record.last() is some(last)
+        and last.end.minutes - last.start.minutes >= minutes > 0 {
+      (first == record.size and covered == 0) or (first == record.size - 1 and covered >= minutes)
+    }
+
     first -= 1
     covered += record[first].minutes()
   }
