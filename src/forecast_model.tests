@@ -1,0 +1,98 @@
+// Acts out two tanks that fill steadily, and checks the forecast against the minute at which each
+// would really be full. All amounts are in hundredths of a barrel.
+import ./book
+import ./forecast { Outlook }
+import ./ledger
+import ./units { Barrels, Time }
+
+const capacity = 20_000
+
+type Tank = north | south
+type Amount = Int where 0 <= it <= capacity
+type Hours = Int where 1 <= it <= 100
+type PerHour = Int where 0 <= it <= 100
+
+data Flow { oil: PerHour, water: PerHour }
+
+type Step = wait(Hours) | pick_up(Tank, Amount) | transfer_from(Tank, Amount) | measure
+type Steps = List<Step> where it.size <= 20
+
+type Lease {
+  flows: List<Flow>,
+  oil: List<Int> = [9000, 1000],
+  water: List<Int> = [400, 0],
+  now: Time = Time { minutes: 0 },
+  lines: List<Text> = ["tank north 200in=200", "tank south 200in=200"],
+}
+
+fn Lease.room(self, tank: Tank) -> Int { capacity - @oil[Int(tank)] - @water[Int(tank)] }
+
+fn Lease.per_hour(self, tank: Tank) -> Int { @flows[Int(tank)].oil + @flows[Int(tank)].water }
+
+// Returns false if a tank would run over, which ends the story.
+fn Lease.pass_an_hour(edit self) -> Bool {
+  if Tank.all.any(tank => @room(tank) < @per_hour(tank)) { return false }
+  @now = Time { minutes: @now.minutes + 60 }
+  for tank in 0..2 {
+    @oil[tank] += @flows[tank].oil
+    @water[tank] += @flows[tank].water
+  }
+
+  true
+}
+
+// Each inch is a barrel.
+fn Lease.write_gauge(edit self) {
+  readings = Tank.all.map(tank => {
+    "{tank}={Barrels.units(capacity - @room(tank))}in,{Barrels.units(@water[Int(tank)])}in"
+  })
+
+  @lines.push("gauge {@now} {readings.join(" ")}")
+}
+
+fn Lease.act(edit self, step: Step) {
+  if not @pass_an_hour() { return }
+  match step {
+    :wait(hours) => for _ in 1..hours { _ = @pass_an_hour() }
+    :pick_up(tank, wanted) => {
+      drawn = min(wanted, @oil[Int(tank)])
+      @oil[Int(tank)] -= drawn
+      @lines.push("ticket {@now} {@now.minutes} {tank} {Barrels.units(drawn)}")
+    }
+    :transfer_from(from, wanted) => {
+      to: Tank = if from == :north { :south } else { :north }
+      drawn = min(wanted, min(@oil[Int(from)], @room(to)))
+      @oil[Int(from)] -= drawn
+      @oil[Int(to)] += drawn
+      @lines.push("transfer {@now} {from} {to} {Barrels.units(drawn)}")
+    }
+    :measure => @write_gauge()
+  }
+}
+
+fn Lease.truth(self, tank: Tank) -> Outlook {
+  if @per_hour(tank) > 0 { return :full_in(@room(tank) * 60 / @per_hour(tank)) }
+  if @room(tank) == 0 { :full_in(0) } else { :not_filling }
+}
+
+// A tank that's overdue is just full.
+fn from_now(found: Outlook) -> Outlook {
+  if found is :full_in(minutes) { :full_in(max(minutes, 0)) } else { found }
+}
+
+test "with steady wells and true entries, the forecast is right to the minute" (
+  north: Flow,
+  south: Flow,
+  steps: Steps,
+) {
+  var lease = Lease { flows: [north, south] }
+  lease.write_gauge()
+  lease.act(:measure)
+  for step in steps {
+    lease.act(step)
+    written = book.parse(lease.lines.reversed().join("\n"))
+    last = written.measurements[written.measurements.size - 1]
+    found = forecast.outlooks(written, last, ledger.intervals(written), lease.now)
+    expect found.map(from_now).reversed() == Tank.all.map(tank => lease.truth(tank))
+  }
+}
