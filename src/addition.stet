@@ -12,6 +12,13 @@ pub fn add(text: Str, words: [Str], note: Str?, now: Time) -> Addition {
   // All that was in the book stays, comments included.
   claim if succeeds { result.text.starts_with(text) }
 
+  // The entry is the last line, and the longer book can be read, as just what the run reports on.
+  claim if succeeds {
+    result.text.ends_with(result.line + "\n") and result.line.starts_with(words.join(" "))
+  }
+
+  claim if succeeds { identical(book.parse(result.text), result.after) }
+
   before = book.parse(text)
 
   // The words are read before they're joined, so none can hold a space, a # or a second line.

@@ -83,7 +83,7 @@ spec fn Movement.moved_into(self, tank: Int) -> Int {
   (if to == tank { @barrels.units } else { 0 }) - (if @tank == tank { @barrels.units } else { 0 })
 }
 
-spec fn written_gain_of(
+pub spec fn written_gain_of(
   opening: [Volume],
   closing: [Volume],
   movements: [Movement],

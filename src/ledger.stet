@@ -69,6 +69,14 @@ fn Interval.new(book: Book, earlier: Measurement, later: Measurement) -> Interva
   claim result.start == earlier.at and result.end == later.at
   claim result.balance == balance_between(earlier, later, book.movements)
   claim has_each_wells_run(result, book.wells, later)
+  claim result.tank_gains.size == earlier.oil.size and every tank, gain in result.tank_gains {
+    gain.units == balance.written_gain_of(
+      earlier.oil,
+      later.oil,
+      during(book.movements, earlier.at, later.at),
+      tank,
+    )
+  }
 
   oil = balance_between(earlier, later, book.movements)
   movements = movements_between(book.movements, earlier.at, later.at)

@@ -113,6 +113,8 @@ claim never uses files except [files.read, save_entry]
 fn save_entry(path: Path, words: [Str], note: Str?, now: Time) -> Addition {
   var saved: Addition? = none
   io.update(path, contents => {
+    claim if succeeds and contents is some(had) { result.starts_with(had) }
+
     text = (contents else []).utf8() else fail io.error(path, :not_utf8)
     added = addition.add(text, words, note, now)
     saved = added
