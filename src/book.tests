@@ -71,3 +71,8 @@ test "a well's tests and hours have to be possible" {
   expect problem(tested + "{gauge} smith=25") == "none"
   expect problem(tested + "{gauge} smith=25.1") == "6: well smith can't pump 25.1 hours in 24.0"
 }
+
+test "a tank with only a trace of oil still has to be measured" {
+  expect problem("gauge 2027-01-02T07:00 north=4.01in,4in\ngauge 2027-01-03T07:00 south=0in,0in")
+    == "5: tank north has oil at 2027-01-02T07:00, so it must be measured at 2027-01-03T07:00 too"
+}

@@ -57,3 +57,14 @@ test "a loss outside the period is still counted" {
 
     """
 }
+
+test "a loss of a hundredth of a barrel is reported like any other" {
+  ticket = "ticket 2027-01-01T12:00 1 north 29.99"
+  expect losses(ticket) == """
+    Unexplained losses, 0.01 barrels in all:
+      2027-01-01T07:00 to 2027-01-02T07:00: north is 0.01 short.
+
+    """
+  expect losses(ticket, Period { from: none, to: time.Date.of(2027, 1, 1) })
+    .contains("On other dates: 0.01,")
+}

@@ -232,3 +232,20 @@ test "tickets can't make more room than the tank has" with scenarios {
     expect output("ticket 2 north 170 --at 2027-02-20T12:00").contains("160.00   0.00  180.00")
   })
 }
+
+test "a report's dates choose its wells' totals and its losses too" with scenarios {
+  with_book(sample + "well smith\ntest 2027-02-01T07:00 smith 10\n", () => {
+    printed = output("report --to 2027-02-27")
+    expect printed.contains("Total             10.00      0.00\nHours pumped       24.0\n")
+    expect printed.contains("On other dates: 2.00,") and not printed.contains("short")
+  })
+}
+
+test "an entry that only explains a loss shows what it corrected" with scenarios {
+  with_book(sample, () => {
+    expect output("loss north 2 --at 2027-02-27T18:00").lines()[1]
+      == "Corrected 2027-02-27T07:00 to 2027-02-28T07:00: produced 10.00 (was 10.00), "
+        + "unexplained loss 0.00 (was 2.00)."
+    expect output("loss north 1").starts_with("Saved as line 10: loss 2027-03-01T09:00 north 1\n\n")
+  })
+}
