@@ -53,3 +53,23 @@ test "one day that's far from the tests is reported at once" {
   expect warned(daily_book([10, 21], two_wells))[0].ends_with("Check the entries.")
   expect warned(daily_book([10, each(5, 20)], two_wells)).is_empty()
 }
+
+test "the week is compared with all four weeks before it" {
+  expect warned(daily_book(days(7, 18) + days(21, 10) + days(7, 9)))
+    == ["Output is down 25%, from 12.00 to 9.00 barrels a day."]
+}
+
+test "days that lose no more than a gauge's error count as days without output" {
+  expect warned(daily_book(days(28, 10) + days(7, -1)))
+    == ["Output is down 100%, from 10.00 to 0.00 barrels a day."]
+}
+
+test "a small well may be a barrel off its test" {
+  small_well = "well smith\ntest {morning(0)} smith 1\n"
+  expect warned(daily_book([0], small_well)).is_empty()
+}
+
+test "a day that couldn't be shared says nothing about the wells" {
+  lines = daily_lines(days(34, 10) + [25], day => if day == 35 { "hours creek=24" } else { "" })
+  expect warned(book.parse(lines + two_wells + "well creek")).is_empty()
+}

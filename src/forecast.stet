@@ -224,6 +224,11 @@ fn faster(one: Rate, other: Rate) -> Rate {
 }
 
 fn part_of(flow: Rate, rise: Barrels, all: Barrels) -> Rate {
+  claim if 0 < rise <= all and flow.barrels >= 0 {
+    result.minutes == flow.minutes
+      and result.barrels.units * all.units >= flow.barrels.units * rise.units
+  }
+
   if rise <= 0 { return Rate { ..flow, barrels: 0 } }
   Rate {
     ..flow,

@@ -133,3 +133,23 @@ test "there's no forecast from one measurement, and none of filling without any 
 test "a measurement that's dated in the future gives a tank no more time" {
   expect after("gauge {morning(2)} north=90in,0in south=100in,0in", -400) == "1.0 0.0"
 }
+
+test "the week is seven days, and the day is the last one without a missing ticket" {
+  expect days_left(daily_book(days(7, 20) + days(6, 7) + [0]), 14) == "119.7"
+  expect days_left(daily_book(days(6, 1) + [10, -50]), 8) == "93.4"
+}
+
+test "a switch of tanks is remembered through a day that shows no rise" {
+  switched = "gauge {morning(2)} north=80in,0in south=20in,0in\n"
+  expect after(switched + "gauge {morning(3)} north=20in,0in south=20in,0in", 3) == "never 8.0"
+}
+
+test "two measurements in a day count as one day" {
+  evening = "gauge 1970-01-02T19:00 north=80in,0in south=30in,0in\n"
+  expect after(evening + "gauge {morning(2)} north=80in,0in south=30in,0in", 2) == "never 3.5"
+}
+
+test "draining the water doesn't slow the forecast" {
+  wet = "gauge {morning(2)} north=80in,0in south=25in,5in\n"
+  expect after(wet + "gauge {morning(3)} north=80in,0in south=30in,0in", 3) == "never 6.0"
+}
