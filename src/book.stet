@@ -48,6 +48,13 @@ pub fn parse(text: Str) -> Book {
     every measurement in result.measurements { follows_tables(measurement, result.tanks) }
   }
 
+  // Every entry is in the book, and only once.
+  claim if succeeds and read_lines(text) returns lines {
+    result.movements == movements_of(lines, result.tanks)
+      and has_own_tests(result.wells, lines)
+      and has_each_gauge(result.measurements, lines, result.tanks, result.wells)
+  }
+
   lines = read_lines(text)
   tanks = read_tanks(lines)
   wells = read_wells(lines)
@@ -145,13 +152,34 @@ fn find_well(wells: [Well], name: Str) -> Size {
   wells.find_where(well => well.name == name) else fail refusal("there's no well named {name}")
 }
 
+spec fn has_each_gauge(
+  measurements: [Measurement],
+  lines: [Line],
+  tanks: [Tank],
+  wells: [Well],
+) -> Bool {
+  is_permutation(measurements, lines.filter_map(line => measurement_of(line.entry, tanks, wells)))
+}
+
+spec fn measurement_of(written: Entry, tanks: [Tank], wells: [Well]) -> Measurement? {
+  :gauge(gauge) = written else return none
+  some(measure(gauge, tanks, wells)) catch _ { none }
+}
+
 fn read_measurements(lines: [Line], tanks: [Tank], wells: [Well]) -> List<Measurement> {
   claim if succeeds {
     every measurement in result { follows_tables(measurement, tanks) }
   }
 
+  claim if succeeds { has_each_gauge(result, lines, tanks, wells) }
+
   var numbered = List<(Int, Measurement)>()
-  for line in lines {
+  for done, line in lines {
+    // Without these two, the proof takes half a minute.
+    invariant every (_, measurement) in numbered { follows_tables(measurement, tanks) }
+    invariant numbered.map(((_, measurement)) => measurement)
+      == lines[..done].filter_map(each => measurement_of(each.entry, tanks, wells))
+
     :gauge(gauge) = line.entry else continue
     numbered.push((line.number, on_line(line.number, () => measure(gauge, tanks, wells))))
   }
@@ -238,11 +266,13 @@ fn check_hours(earlier: Measurement, later: Measurement, wells: [Well]) {
   }
 }
 
+spec fn movements_of(lines: [Line], tanks: [Tank]) -> [Movement] {
+  lines.filter_map(line => movement_in(line.entry, tanks) catch _ { none })
+}
+
 fn read_movements(lines: [Line], tanks: [Tank], measurements: [Measurement]) -> List<Movement> {
   // No ticket, transfer or loss is dropped, and none is counted twice.
-  claim if succeeds {
-    result == lines.filter_map(line => movement_in(line.entry, tanks) catch _ { none })
-  }
+  claim if succeeds { result == movements_of(lines, tanks) }
 
   var ticket_lines = Map<Text, Int>(), movement_lines = Map<Movement, Int>()
   for line in lines {
