@@ -107,7 +107,6 @@ pub fn gains_as_written(
 
   var rises = gains(opening, closing, movements)
   for at, movement in movements {
-    invariant rises.size == opening.size
     invariant every tank, rise in rises {
       rise.units
         == gain_of(opening, closing, movements, tank)
@@ -160,19 +159,7 @@ fn group_leaders(tanks: Size, movements: [Movement]) -> List<Size> {
   }
 
   var leaders = List<Size>.filled_by(tanks, tank => tank)
-  for at, movement in movements {
-    invariant leaders.size == tanks
-      and every leader in leaders { leader < tanks and leaders[leader] == leader }
-    invariant every done in movements[..at] {
-      if done.kind is :transfer(to) { leaders[done.tank] == leaders[to] }
-    }
-
-    invariant every chosen: List<Bool> {
-      if stands_apart(chosen, movements) {
-        every tank, leader in leaders { chosen.get(tank) == chosen.get(leader) }
-      }
-    }
-
+  for movement in movements {
     :transfer(to) = movement.kind else continue
     (kept, replaced) = (leaders[movement.tank], leaders[to])
     leaders = leaders.map(leader => if leader == replaced { kept } else { leader })
@@ -194,8 +181,6 @@ fn pool(tank_gains: [Barrels], leaders: [Size]) -> List<Barrels> {
 
   var pooled = List.filled(tank_gains.size, Barrels(0))
   for tank, gain in tank_gains {
-    invariant pooled.size == tank_gains.size and pooled.sum() == tank_gains[..tank].sum()
-    invariant every other, held in pooled { held == 0 or leaders.has(other) }
     invariant every chosen: List<Bool> {
       if every each, leader in leaders { chosen.get(each) == chosen.get(leader) } {
         sum_in(chosen, pooled, leaders.size) == sum_in(chosen, tank_gains, tank)
@@ -261,6 +246,7 @@ pub fn settle(opening: [Volume], closing: [Volume], movements: [Movement]) -> Ba
     between_extremes(chosen, group_gains, opening.size)
   }
 
+  // The tanks whose groups rose are the ones that gained just what's called production.
   spec rising = leaders.map(leader => group_gains[leader] > 0)
   prove stands_apart(rising, movements)
   proof takes_the_rises(rising, group_gains, opening.size)

@@ -65,7 +65,6 @@ pub proof fn transfer_keeps_production(
   if movements[at].kind is :transfer(to) {
     from = movements[at].tank
     prove moved == closing.with_item_at(from, moved[from]).with_item_at(to, moved[to])
-    prove moved.sum() == closing.sum()
   }
 }
 

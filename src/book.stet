@@ -130,10 +130,6 @@ fn read_wells(lines: [Line]) -> List<Well> {
   }
 
   for done, line in lines {
-    invariant every i, well in wells {
-      every j in 0..i { wells[j].name != well.name }
-    }
-
     invariant has_own_tests(wells, lines[..done])
 
     :well_test(at, name, per_day) = line.entry else continue

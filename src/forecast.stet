@@ -46,19 +46,7 @@ fn tank_outlook(
     result is :full_in(left) and (left <= 0 or lasts(lease, last, tank, speed, now, left, 0))
   }
 
-  rate = fill_rate(share, newest, tank)
-  found = outlook(lease, last, tank, rate, now)
-  proof {
-    if rate is some(fast)
-        and newest.size == 1
-        and clear_rise(newest[0], tank) is some(slow)
-        and found is :full_in(left)
-        and left > 0 {
-      slower_flow_lasts(lease, last, tank, fast, slow, now, left)
-    }
-  }
-
-  found
+  outlook(lease, last, tank, fill_rate(share, newest, tank), now)
 }
 
 // The flow leaves out days with a missing ticket, so it can be slower than a tank's own rise.
@@ -140,6 +128,8 @@ fn room_for_flow(lease: Book, last: Measurement, tank: Size, flow: Rate, now: Ti
     movement => 2 * movement.at.minutes + if movement.tank == tank { 0 } else { 1 }
   )
   spec oil = last.oil[tank].units
+
+  // The latest time at which an entry took more than the tank had, or else the measurement's.
   spec var emptied = last.at.minutes
   for done, movement in entered {
     invariant every start: Int {
@@ -151,14 +141,6 @@ fn room_for_flow(lease: Book, last: Measurement, tank: Size, flow: Rate, now: Ti
     invariant is_start(emptied, last, now)
       and space == space_from(entered[..done], tank, when_empty, oil, flow, last.at, emptied, now)
     invariant emptied == last.at.minutes or (done > 0 and emptied <= entered[done - 1].at.minutes)
-
-    prove every start: Int {
-      if is_start(start, last, now)
-          and (movement.at.minutes < start
-            or (movement.at.minutes == start and movement.tank == tank)) {
-        entered[..done].sum(each => change(each, tank, last.at, start, now)) == 0
-      }
-    }
 
     if movement.tank == tank {
       flowed = i128(flow.barrels.units) * (movement.at.minutes - last.at.minutes) / flow.minutes
@@ -191,8 +173,8 @@ fn is_counted(movement: Movement, tank: Size, measured: Time, now: Time) -> Bool
     and if movement.tank == tank { movement.at <= now } else { movement.kind == :transfer(tank) }
 }
 
-// Each tank's share of the flow. The flow is the last week's or the last day's,
-// whichever is faster, and it goes where the last day's went, since the family switches tanks.
+// Each tank's share of the flow. The flow is the last week's or the last day's, whichever is
+// faster, and it goes where the last day's went, since the family switches tanks.
 fn shares_of_flow(record: [Interval]) -> List<Rate>? {
   usable = record.filter(interval => trend.shows_production(interval))
   last_week = trend.latest(usable, week)

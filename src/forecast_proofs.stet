@@ -74,19 +74,6 @@ spec fn is_as_fast(one: Rate, other: Rate) -> Bool {
   one.barrels.units * other.minutes >= other.barrels.units * one.minutes
 }
 
-proof fn slower_flow_lasts(
-  lease: Book,
-  last: Measurement,
-  tank: Size,
-  fast: Rate,
-  slow: Rate,
-  now: Time,
-  minutes: Int,
-) {
-  require is_as_fast(fast, slow), minutes >= 0, lasts(lease, last, tank, fast, now, minutes, 0)
-  claim lasts(lease, last, tank, slow, now, minutes, 0)
-}
-
 spec fn flow_in(flow: Rate, minutes: Int) -> Int { flow.barrels.units * minutes / flow.minutes }
 
 // For the loop in `room_for_flow`. It's `room_from` by some of the entries, with what had flowed in

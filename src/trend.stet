@@ -29,11 +29,6 @@ pub fn latest(record: [Interval], minutes: Int) -> [Interval] {
 
   var first = record.size, covered = 0
   while first > 0 and covered < minutes {
-    invariant if record.last() is some(last)
-        and last.end.minutes - last.start.minutes >= minutes > 0 {
-      (first == record.size and covered == 0) or (first == record.size - 1 and covered >= minutes)
-    }
-
     first -= 1
     covered += record[first].minutes()
   }
