@@ -78,8 +78,8 @@ fn Interval.new(book: Book, earlier: Measurement, later: Measurement) -> Interva
     )
   }
 
-  oil = balance_between(earlier, later, book.movements)
   movements = movements_between(book.movements, earlier.at, later.at)
+  oil = balance_between(earlier, later, movements)
   tank_gains = balance.gains_as_written(earlier.oil, later.oil, movements)
   new_water = List.filled_by(book.tanks.size, tank => water_rise(earlier, later, tank))
   runs = List.filled_by(
