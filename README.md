@@ -98,11 +98,21 @@ Proved, from the point where the book's lines have been read:
 - In each interval the wells' shares add up to production. Each is within a hundredth of a barrel of its exact share,
   by that well's own latest test and its own hours, and a well that didn't pump gets none. Production is left unshared
   only if a well pumped with no test, or if no well could have made any.
-- Adding an entry keeps all the text that was in the book.
+- A tank's room is what its last measurement and the entries since then leave, where no entry does more than empty it.
+  So it's never more than the tank holds above its water.
+- At the rate that it's given, the forecast is never later than the tank would run over, and early by no more than a
+  minute and a hundredth of a barrel. A tank with no room is full now, with or without a rate, and a forecast of three
+  days or less calls for a truck.
+- If the last interval took 20 hours or more, and a tank rose in it by over a barrel apart from transfers, that tank
+  doesn't run over before its forecast if it keeps on like that. The rest of choosing a rate is only tested, and so is
+  finding the rise in water.
+- What's saved begins with all the text that was in the book. The longer text ends with the new entry's line, and can
+  be read as a book.
 
 Only tested: reading the entries and refusing bad or repeated ones, the printed tables, naming the tank that's short,
-the warnings about output, the forecast, and saving through crashes, power cuts and runs at the same time. The report
-is also compared with a simulated lease whose true production is known, and run on fifty years of entries.
+the warnings about output, and saving through crashes, power cuts and runs at the same time. The report, with each
+well's barrels, is also compared with a simulated lease whose true production is known, and run on fifty years of
+entries. The forecast is compared with simulated tanks that fill steadily.
 
 Checked on every run: measurements are in order of time, and in a total each interval opens with the stock that the
 one before closed with.

@@ -16,6 +16,11 @@ const short_day = 20 * 60
 pub type Outlook = full_in(minutes: Int) | not_filling | unknown
 
 pub fn outlooks(lease: Book, last: Measurement, record: [Interval], now: Time) -> List<Outlook> {
+  claim result.size == lease.tanks.size
+  claim every tank, found in result {
+    has_room(lease, last, tank, now) or (found is :full_in(left) and left <= 0)
+  }
+
   // Whatever else the record shows, a tank that rose by over a barrel in a last interval of 20
   // hours or more doesn't run over before its forecast if it keeps on like that.
   claim if record.last() is some(day) and day.end.minutes - day.start.minutes >= 20 * 60 {

@@ -45,6 +45,7 @@ fn movements_between(movements: [Movement], start: Time, end: Time) -> List<Move
 }
 
 fn balance_between(earlier: Measurement, later: Measurement, movements: [Movement]) -> Balance {
+  claim result == balance.settle(earlier.oil, later.oil, during(movements, earlier.at, later.at))
   claim result.opening == earlier.oil.sum() and result.closing == later.oil.sum()
   claim result.picked_up.units == pickups_between(movements, earlier.at, later.at)
   claim result.known_loss.units
