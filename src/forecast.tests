@@ -153,3 +153,13 @@ test "draining the water doesn't slow the forecast" {
   wet = "gauge {morning(2)} north=80in,0in south=25in,5in\n"
   expect after(wet + "gauge {morning(3)} north=80in,0in south=30in,0in", 3) == "never 6.0"
 }
+
+test "a rise in the last hours isn't spread over the idle days before them" {
+  restarted = """
+    gauge 1970-01-11T12:00 north=80in,0in south=10in,0in
+    gauge {morning(11)} north=90in,0in south=10in,0in
+
+    """
+  measured_again = "gauge 1970-01-12T07:10 north=90in,0in south=10in,0in"
+  expect after(restarted + each("", measured_again), 11) == "0.8 never"
+}
