@@ -31,6 +31,14 @@ pub fn outlooks(lease: Book, last: Measurement, record: [Interval], now: Time) -
     }
   }
 
+  // Nor does one that rose by over a barrel between measurements of the last 20 hours, if it gains
+  // as much in every 20 hours to come.
+  claim every tank, found in result {
+    if late_rise(record, last, tank) is some(speed) {
+      found is :full_in(left) and (left <= 0 or lasts(lease, last, tank, speed, now, left, 0))
+    }
+  }
+
   shares = shares_of_flow(record)
   newest = trend.latest(record, short_day)
   List.filled_by(

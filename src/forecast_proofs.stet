@@ -57,12 +57,24 @@ spec fn lasts(
   }
 }
 
+spec fn rise_in(interval: Interval, tank: Int) -> Int {
+  gain = interval.tank_gains.get(tank) else return 0
+  water = interval.new_water.get(tank) else return 0
+  max(gain.units, 0) + water.units
+}
+
 // How fast the tank rose in this interval, if that was by more than a barrel.
 spec fn clear_rise(day: Interval, tank: Int) -> Rate? {
-  gain = day.tank_gains.get(tank) else return none
-  water = day.new_water.get(tank) else return none
-  rise = max(gain.units, 0) + water.units
-  minutes = day.end.minutes - day.start.minutes
+  clear_rate(rise_in(day, tank), day.end.minutes - day.start.minutes)
+}
+
+// The same for all the intervals that began within 20 hours of the last measurement.
+spec fn late_rise(record: [Interval], last: Measurement, tank: Int) -> Rate? {
+  late = record.filter(each => last.at.minutes - each.start.minutes < 20 * 60)
+  clear_rate(late.sum(each => rise_in(each, tank)), 20 * 60)
+}
+
+spec fn clear_rate(rise: Int, minutes: Int) -> Rate? {
   if 100 < rise <= Int.max_value() and minutes > 0 {
     Rate { barrels: Barrels.units(rise), minutes }
   } else {
