@@ -28,7 +28,8 @@
 7. An entry that was saved is never lost, and one that was refused changes nothing.
 8. A tank's room is never more than the tank holds above its water. At the rate that it's filling, a tank doesn't run
    over before the time that's forecast. A truck is called for three days before that, or at once if there's no room.
-   A tank that rose by over a barrel in the last day, apart from transfers, is never taken to fill more slowly.
+   A tank that rose by over a barrel in the last day, apart from transfers, is never taken to fill more slowly. A day
+   here is 20 hours or more, and a rise in less time than that is spread over 20 hours.
 
 ## Other rules that a user would notice
 

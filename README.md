@@ -104,8 +104,9 @@ Proved, from the point where the book's lines have been read:
   minute and a hundredth of a barrel. A tank with no room is full now, with or without a rate, and a forecast of three
   days or less calls for a truck.
 - If the last interval took 20 hours or more, and a tank rose in it by over a barrel apart from transfers, that tank
-  doesn't run over before its forecast if it keeps on like that. The rest of choosing a rate is only tested, and so is
-  finding the rise in water.
+  doesn't run over before its forecast if it keeps on like that. Nor does one that rose by over a barrel in shorter
+  intervals within the last 20 hours, if it gains that much every 20 hours. The rest of choosing a rate is only tested,
+  and so is finding the rise in water.
 - What's saved begins with all the text that was in the book. The longer text ends with the new entry's line, and can
   be read as a book.
 

@@ -23,11 +23,9 @@ pub fn outlooks(lease: Book, last: Measurement, record: [Interval], now: Time) -
 
   // Whatever else the record shows, a tank that rose by over a barrel in a last interval of 20
   // hours or more doesn't run over before its forecast if it keeps on like that.
-  claim if record.last() is some(day) and day.end.minutes - day.start.minutes >= 20 * 60 {
-    every tank, found in result {
-      if clear_rise(day, tank) is some(speed) {
-        found is :full_in(left) and (left <= 0 or lasts(lease, last, tank, speed, now, left, 0))
-      }
+  claim every tank, found in result {
+    if last_day_rise(record, tank) is some(speed) {
+      found is :full_in(left) and (left <= 0 or lasts(lease, last, tank, speed, now, left, 0))
     }
   }
 
@@ -40,10 +38,9 @@ pub fn outlooks(lease: Book, last: Measurement, record: [Interval], now: Time) -
   }
 
   shares = shares_of_flow(record)
-  newest = trend.latest(record, short_day)
   List.filled_by(
     lease.tanks.size,
-    tank => tank_outlook(lease, last, tank, shares.map(all => all[tank]), newest, now),
+    tank => tank_outlook(lease, last, tank, shares.map(all => all[tank]), record, now),
   )
 }
 
@@ -52,26 +49,42 @@ fn tank_outlook(
   last: Measurement,
   tank: Size,
   share: Rate?,
-  newest: [Interval],
+  record: [Interval],
   now: Time,
 ) -> Outlook {
-  claim if newest.size == 1 and clear_rise(newest[0], tank) is some(speed) {
+  claim if last_day_rise(record, tank) is some(speed) {
     result is :full_in(left) and (left <= 0 or lasts(lease, last, tank, speed, now, left, 0))
   }
 
-  outlook(lease, last, tank, fill_rate(share, newest, tank), now)
-}
-
-// The flow leaves out days with a missing ticket, so it can be slower than a tank's own rise.
-fn fill_rate(share: Rate?, newest: [Interval], tank: Size) -> Rate? {
-  claim if newest.size == 1 and clear_rise(newest[0], tank) is some(speed) {
-    result is some(rate) and is_as_fast(rate, speed)
+  claim if late_rise(record, last, tank) is some(speed) {
+    result is :full_in(left) and (left <= 0 or lasts(lease, last, tank, speed, now, left, 0))
   }
 
-  claim if share is some(speed) { result is some(rate) and is_as_fast(rate, speed) }
+  outlook(lease, last, tank, fill_rate(share, record, last, tank), now)
+}
 
-  own = trend.rate(newest, each => liquid_rise(each, tank)) else return share
-  if own.barrels > gauge_error { faster(share else own, own) } else { share }
+// The flow leaves out days with a missing ticket, so it can be slower than a tank's own rise. The
+// last hours count by themselves too, since the interval before them may have been long and idle.
+fn fill_rate(share: Rate?, record: [Interval], last: Measurement, tank: Size) -> Rate? {
+  claim if last_day_rise(record, tank) is some(speed) { keeps_up(result, speed) }
+  claim if late_rise(record, last, tank) is some(speed) { keeps_up(result, speed) }
+  claim if share is some(speed) { keeps_up(result, speed) }
+
+  last_day =
+    trend.rate(trend.latest(record, short_day), each => liquid_rise(each, tank)) else return share
+  last_hours = record.filter(each => last.at.minutes - each.start.minutes < short_day)
+  late = Rate { barrels: last_hours.sum(each => liquid_rise(each, tank)), minutes: short_day }
+  at_least(at_least(share, last_day), late)
+}
+
+// A rise that could be gauge error doesn't count.
+fn at_least(rate: Rate?, rise: Rate) -> Rate? {
+  claim if rise.barrels > 1 { keeps_up(result, rise) }
+  claim every speed: Rate {
+    if keeps_up(rate, speed) { keeps_up(result, speed) }
+  }
+
+  if rise.barrels > gauge_error { faster(rate else rise, rise) } else { rate }
 }
 
 fn outlook(lease: Book, last: Measurement, tank: Size, rate: Rate?, now: Time) -> Outlook {

@@ -63,9 +63,11 @@ spec fn rise_in(interval: Interval, tank: Int) -> Int {
   max(gain.units, 0) + water.units
 }
 
-// How fast the tank rose in this interval, if that was by more than a barrel.
-spec fn clear_rise(day: Interval, tank: Int) -> Rate? {
-  clear_rate(rise_in(day, tank), day.end.minutes - day.start.minutes)
+// How fast the tank rose in a last interval of 20 hours or more, if that was by more than a barrel.
+spec fn last_day_rise(record: [Interval], tank: Int) -> Rate? {
+  day = record.last() else return none
+  minutes = day.end.minutes - day.start.minutes
+  if minutes >= 20 * 60 { clear_rate(rise_in(day, tank), minutes) } else { none }
 }
 
 // The same for all the intervals that began within 20 hours of the last measurement.
@@ -82,8 +84,9 @@ spec fn clear_rate(rise: Int, minutes: Int) -> Rate? {
   }
 }
 
-spec fn is_as_fast(one: Rate, other: Rate) -> Bool {
-  one.barrels.units * other.minutes >= other.barrels.units * one.minutes
+// Whether there's a rate, and it's no slower than `speed`.
+spec fn keeps_up(rate: Rate?, speed: Rate) -> Bool {
+  rate is some(found) and found.barrels.units * speed.minutes >= speed.barrels.units * found.minutes
 }
 
 spec fn flow_in(flow: Rate, minutes: Int) -> Int { flow.barrels.units * minutes / flow.minutes }
