@@ -163,3 +163,15 @@ test "a rise in the last hours isn't spread over the idle days before them" {
   measured_again = "gauge 1970-01-12T07:10 north=90in,0in south=10in,0in"
   expect after(restarted + each("", measured_again), 11) == "0.8 never"
 }
+
+fn south_after(lines: Str, today: Int) -> Text { after(lines, today).cut(' ').1 else "" }
+
+test "the flow stays with its tank through a day when the wells are off" {
+  switched = "gauge {morning(2)} north=80in,0in south=20in,0in\n"
+  expect south_after(switched + "gauge {morning(3)} north=80in,0in south=20in,0in", 3) == "12.0"
+  expect south_after(switched + "gauge {morning(3)} north=80.25in,0in south=20in,0in", 3) == "11.9"
+}
+
+test "a switch of tanks is followed from the same evening" {
+  expect south_after("gauge 1970-01-02T19:00 north=80in,0in south=15in,0in", 2) == "8.0"
+}
