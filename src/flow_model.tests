@@ -1,0 +1,58 @@
+// Acts out up to a week in which the wells are switched between two tanks, and checks that the
+// forecast finds the one that they last flowed into. All amounts are in hundredths of a barrel.
+import ./book
+import ./forecast
+import ./ledger
+import ./units { Barrels, Time }
+
+const capacity = 100_000
+const per_hour = 50
+
+type Tank = north | south
+
+// Three hours' flow is more than a gauge's error.
+type Hours = Int where 3 <= it <= 24
+
+data Spell { into: Tank, hours: Hours }
+type Spells = List<Spell> where 1 <= it.size <= 5
+
+// While the wells are off, either tank may seem to rise by up to a barrel.
+type Misreading = Int where 0 <= it <= 100
+data Idle { hours: Hours, misread: Tank, by: Misreading }
+type Idles = List<Idle> where it.size <= 2
+
+type Lease {
+  oil: List<Int> = [50_000, 50_000],
+  made: Int = 0,
+  now: Time = Time { minutes: 0 },
+  lines: List<Text> = ["tank north 1000in=1000", "tank south 1000in=1000"],
+}
+
+// Each inch is a barrel.
+fn Lease.measure_after(edit self, hours: Int, tank: Tank, rise: Int) {
+  @now = Time { minutes: @now.minutes + 60 * hours }
+  @oil[Int(tank)] += rise
+  @made += rise
+  readings = Tank.all.map(each => "{each}={Barrels.units(@oil[Int(each)])}in,0in")
+  @lines.push("gauge {@now} {readings.join(" ")}")
+}
+
+test "the tank that the wells last flowed into is given all of the week's flow" (
+  spells: Spells,
+  idles: Idles,
+) {
+  var lease = Lease {}
+  lease.measure_after(0, :north, 0)
+  for spell in spells {
+    lease.measure_after(spell.hours, spell.into, spell.hours * per_hour)
+  }
+
+  for idle in idles { lease.measure_after(idle.hours, idle.misread, idle.by) }
+
+  filling = Int(spells[spells.size - 1].into)
+  written = book.parse(lease.lines.join("\n"))
+  last = written.measurements[written.measurements.size - 1]
+  found = forecast.outlooks(written, last, ledger.intervals(written), lease.now)
+  expect found[filling] is :full_in(left)
+    and left <= (capacity - lease.oil[filling]) * lease.now.minutes / lease.made
+}
