@@ -71,7 +71,8 @@ Warnings
 - The last interval is pointed out if it made under half or over double what the tests and hours suggest, and is off
   by more than a barrel.
 - The forecast counts oil and rising water, at the last day's rate or the last week's, whichever is faster. It assumes
-  that the flow keeps going to the tanks that it last went to.
+  that the flow keeps going to the tanks that it last went to. A tank gets its share of the last day's flow, or of the
+  week's last interval that made over a barrel, whichever is larger. So after a switch, both tanks may be shown filling.
 - Since the last measurement, an entry can do no more than empty its tank, and the tank fills again from then. Within
   a minute, oil is taken to leave before any arrives.
 - If the book was edited to hold a time in the future, oil that leaves then makes no room until that time, and a

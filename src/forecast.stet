@@ -217,10 +217,18 @@ fn shares_of_flow(record: [Interval]) -> List<Rate>? {
     last_week
   }
 
-  rises =
-    List.filled_by(guide[0].tank_gains.size, tank => guide.sum(each => liquid_rise(each, tank)))
-  all = rises.sum()
-  rises.map(rise => part_of(flow, rise, all))
+  // That day may hide a switch, or have had the wells off. So a tank gets no less than it did in
+  // the last interval with a clear flow.
+  flowing = trend.latest(record, week).filter(each => liquid_made(each) > gauge_error)
+  List.filled_by(guide[0].tank_gains.size, tank => {
+    faster(share_by(guide, flow, tank), share_by(flowing.last_items(1), flow, tank))
+  })
+}
+
+// The tank's part of the flow, if that's divided as the tanks' rises were in these intervals.
+fn share_by(guide: [Interval], flow: Rate, tank: Size) -> Rate {
+  all = guide.sum(each => each.tank_gains.sum(gain => max(gain, 0)) + each.new_water.sum())
+  part_of(flow, guide.sum(each => liquid_rise(each, tank)), all)
 }
 
 fn faster(one: Rate, other: Rate) -> Rate {
