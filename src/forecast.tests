@@ -175,3 +175,8 @@ test "the flow stays with its tank through a day when the wells are off" {
 test "a switch of tanks is followed from the same evening" {
   expect south_after("gauge 1970-01-02T19:00 north=80in,0in south=15in,0in", 2) == "8.0"
 }
+
+test "a wrong amount on a transfer doesn't take the flow from the tank that's filling" {
+  transfer = "transfer 1970-01-02T09:00 north south {each(30, 40, 45)}\n"
+  expect after(transfer + "gauge {morning(2)} north=40in,0in south=60in,0in", 2).cut(' ').0 == "6.0"
+}
