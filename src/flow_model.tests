@@ -16,10 +16,15 @@ type Hours = Int where 3 <= it <= 24
 data Spell { into: Tank, hours: Hours }
 type Spells = List<Spell> where 1 <= it.size <= 5
 
-// While the wells are off, either tank may seem to rise by up to a barrel.
 type Misreading = Int where 0 <= it <= 100
-data Idle { hours: Hours, misread: Tank, by: Misreading }
-type Idles = List<Idle> where it.size <= 2
+type Amount = Int where 0 <= it <= 20_000
+
+// An interval whose readings don't show where the flow goes.
+type Muddle =
+  | wells_off(Hours, misread: Tank, by: Misreading)
+  | transfer(Hours, from: Tank, moved: Amount, written: Amount)
+
+type Muddles = List<Muddle> where it.size <= 2
 
 type Lease {
   oil: List<Int> = [50_000, 50_000],
@@ -37,9 +42,17 @@ fn Lease.measure_after(edit self, hours: Int, tank: Tank, rise: Int) {
   @lines.push("gauge {@now} {readings.join(" ")}")
 }
 
+fn Lease.transfer(edit self, from: Tank, moved: Int, written: Int) {
+  to: Tank = if from == :north { :south } else { :north }
+  @oil[Int(from)] -= moved
+  @oil[Int(to)] += moved
+  at = Time { minutes: @now.minutes + 1 }
+  @lines.push("transfer {at} {from} {to} {Barrels.units(written)}")
+}
+
 test "the tank that the wells last flowed into is given all of the week's flow" (
   spells: Spells,
-  idles: Idles,
+  muddles: Muddles,
 ) {
   var lease = Lease {}
   lease.measure_after(0, :north, 0)
@@ -47,12 +60,20 @@ test "the tank that the wells last flowed into is given all of the week's flow" 
     lease.measure_after(spell.hours, spell.into, spell.hours * per_hour)
   }
 
-  for idle in idles { lease.measure_after(idle.hours, idle.misread, idle.by) }
+  filling = spells[spells.size - 1].into
+  for muddle in muddles {
+    match muddle {
+      :wells_off(hours, misread, rise) => lease.measure_after(hours, misread, rise)
+      :transfer(hours, from, moved, written) => {
+        lease.transfer(from, moved, written)
+        lease.measure_after(hours, filling, hours * per_hour)
+      }
+    }
+  }
 
-  filling = Int(spells[spells.size - 1].into)
   written = book.parse(lease.lines.join("\n"))
   last = written.measurements[written.measurements.size - 1]
   found = forecast.outlooks(written, last, ledger.intervals(written), lease.now)
-  expect found[filling] is :full_in(left)
-    and left <= (capacity - lease.oil[filling]) * lease.now.minutes / lease.made
+  expect found[Int(filling)] is :full_in(left)
+    and left <= (capacity - lease.oil[Int(filling)]) * lease.now.minutes / lease.made
 }
