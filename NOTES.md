@@ -13,6 +13,11 @@
    another. It shows as an unexplained loss and as production until it's entered.
 4. **Are a ticket's barrels gross or net?** The book takes them as what left the tank. If the family enters net
    barrels, the buyer's deductions show up as small losses.
+5. **Should the family write down which tank the wells flow into?** The forecast infers it from the tanks' rises. After
+   a transfer it also goes by the week's last interval without one. But if there was a transfer in every interval, or
+   the tanks were switched in the same one, it has only the written amount, and a wrong one can show a tank that's
+   filling as "not filling". A switch late in an interval also looks like a slow flow until the next measurement. The
+   alternatives are an entry for each switch, or forecasting every tank as if it got all the flow.
 
 ## What must always hold
 
@@ -71,8 +76,9 @@ Warnings
 - The last interval is pointed out if it made under half or over double what the tests and hours suggest, and is off
   by more than a barrel.
 - The forecast counts oil and rising water, at the last day's rate or the last week's, whichever is faster. It assumes
-  that the flow keeps going to the tanks that it last went to. A tank gets its share of the last day's flow, or of the
-  week's last interval that made over a barrel, whichever is larger. So after a switch, both tanks may be shown filling.
+  that the flow keeps going to the tanks that it last went to. A tank gets the largest of three shares: the last
+  day's, that of the week's last interval that made over a barrel, and that of the last such one with no transfer. So
+  after a switch, both tanks may be shown filling.
 - Since the last measurement, an entry can do no more than empty its tank, and the tank fills again from then. Within
   a minute, oil is taken to leave before any arrives.
 - If the book was edited to hold a time in the future, oil that leaves then makes no room until that time, and a

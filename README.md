@@ -114,7 +114,7 @@ Only tested: reading the entries and refusing bad or repeated ones, the printed 
 the warnings about output, and saving through crashes, power cuts and runs at the same time. The report, with each
 well's barrels, is also compared with a simulated lease whose true production is known, and run on fifty years of
 entries. The forecast is compared with simulated tanks that fill steadily, and with wells that are switched between
-tanks or turned off.
+tanks or turned off, and transfers whose amounts are wrong.
 
 Checked on every run: measurements are in order of time, and in a total each interval opens with the stock that the
 one before closed with.

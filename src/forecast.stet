@@ -217,11 +217,14 @@ fn shares_of_flow(record: [Interval]) -> List<Rate>? {
     last_week
   }
 
-  // That day may hide a switch, or have had the wells off. So a tank gets no less than it did in
-  // the last interval with a clear flow.
+  // That day may hide a switch, or have had the wells off or a wrong amount on a transfer. So a
+  // tank gets no less than in the last interval with a clear flow, or the last without a transfer.
   flowing = trend.latest(record, week).filter(each => liquid_made(each) > gauge_error)
+  without_transfers = flowing.filter(each => not each.has_transfer)
   List.filled_by(guide[0].tank_gains.size, tank => {
-    faster(share_by(guide, flow, tank), share_by(flowing.last_items(1), flow, tank))
+    latest = share_by(flowing.last_items(1), flow, tank)
+    surest = share_by(without_transfers.last_items(1), flow, tank)
+    faster(share_by(guide, flow, tank), faster(latest, surest))
   })
 }
 

@@ -14,6 +14,7 @@ pub type Interval {
   pub readonly end: Time,
   pub readonly balance: Balance,
   pub readonly tank_gains: List<Barrels>,  // for each tank, and negative if it's short
+  pub readonly has_transfer: Bool,  // if so, tank_gains are only as good as the amount written
   pub readonly new_water: List<Barrels>,  // for each tank
   pub readonly runs: List<Run>,  // for each well
   pub readonly shares: List<Barrels>?,  // for each well, or none if the production can't be shared
@@ -88,7 +89,16 @@ fn Interval.new(book: Book, earlier: Measurement, later: Measurement) -> Interva
     at => book.wells[at].run(earlier.at, later.at, later.pumped[at]),
   )
   shares = wells.share(oil.production, runs)
-  Interval { start: earlier.at, end: later.at, balance: oil, tank_gains, new_water, runs, shares }
+  Interval {
+    start: earlier.at,
+    end: later.at,
+    balance: oil,
+    tank_gains,
+    has_transfer: movements.any(movement => movement.kind is :transfer(_)),
+    new_water,
+    runs,
+    shares,
+  }
 }
 
 pub fn intervals(book: Book) -> List<Interval> {
