@@ -73,3 +73,10 @@ test "a day that couldn't be shared says nothing about the wells" {
   lines = daily_lines(days(34, 10) + [25], day => if day == 35 { "hours creek=24" } else { "" })
   expect warned(book.parse(lines + two_wells + "well creek")).is_empty()
 }
+
+test "a leak doesn't hide that the wells have stopped" {
+  expect warned(daily_book(days(28, 10) + days(7, -2))) == [
+    "Output is down 100%, from 10.00 to 0.00 barrels a day.",
+    "Missing tickets or a leak may account for some of that. See the unexplained losses.",
+  ]
+}
