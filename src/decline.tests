@@ -80,3 +80,28 @@ test "a leak doesn't hide that the wells have stopped" {
     "Missing tickets or a leak may account for some of that. See the unexplained losses.",
   ]
 }
+
+type Daily = Int where 1 <= it <= 20
+type Percent = Int where 0 <= it <= 70
+type Leak = Int where 0 <= it <= 50
+type Leaks = List<Leak> where 7 <= it.size <= 14
+
+// The wells fill north. After four weeks their output falls, and south leaks so much each day.
+test "a deep fall that has lasted a week is reported, whatever another tank loses" (
+  before: Daily,
+  percent: Percent,
+  leaks: Leaks,
+) {
+  var lines = "tank north 1000in=1000\ntank south 1000in=1000\n" + two_wells
+  var north = Barrels(0), south = 1000
+  for day, leak in days(29, 0) + leaks.map(each => Int(each)) {
+    north += Barrels.units(before * if day <= 28 { 100 } else { percent })
+    south -= leak
+    lines.add("gauge {morning(day)} north={north}in,0in south={south}in,0in\n")
+  }
+
+  found = warned(book.parse(lines), 28 + leaks.size)
+  for subject in ["Output", "Well smith's share", "Well jones's share"] {
+    expect found.any(warning => warning.starts_with("{subject} is down"))
+  }
+}
