@@ -11,20 +11,37 @@ const test_history_minutes = 365 * minutes_per_day
 // After this long a low test is old news, so that a plugged well isn't reported forever.
 const test_news_minutes = 90 * minutes_per_day
 
+// This many large losses in a week are put down to missing tickets. More may well be a leak.
+const most_missing_tickets = 2
+
+const losses_caveat =
+  "Missing tickets or a leak may account for some of that. See the unexplained losses."
+
 // A sentence for each thing that's wrong with the output.
 pub fn warnings(record: [Interval], lease_wells: [Well], now: Time) -> List<Text> {
-  usable = record.filter(interval => trend.shows_production(interval))
-  recent = trend.latest(usable, week)
-  baseline = trend.latest(usable[..usable.size - recent.size], baseline_minutes)
+  record.last_items(1).filter_map(unlike_the_tests)
+    + falling_output(record, lease_wells)
+    + lease_wells.filter_map(well => weak_test(well, now))
+}
 
-  var found = List<Text?>()
-  if record.last() is some(last) { found.push(unlike_the_tests(last)) }
-  found.push(falling_lease(recent, baseline))
-  for at, well in lease_wells {
-    found.push(falling_share(recent, baseline, at, well.name))
-    found.push(weak_test(well, now))
+// Intervals with a large loss are left out, unless there are so many that it would hide the week.
+fn falling_output(record: [Interval], lease_wells: [Well]) -> List<Text> {
+  // If measurements are days apart, this has to look back further than a week.
+  lately = record.last_items(max(trend.latest(record, week).size, most_missing_tickets + 1))
+  if lately.count(each => not trend.shows_production(each)) > most_missing_tickets {
+    as_recorded = falls(record, lease_wells)
+    if not as_recorded.is_empty() { return as_recorded + [losses_caveat] }
   }
 
+  falls(record.filter(each => trend.shows_production(each)), lease_wells)
+}
+
+// Compares the last week of these intervals with the weeks before it.
+fn falls(record: [Interval], lease_wells: [Well]) -> List<Text> {
+  recent = trend.latest(record, week)
+  baseline = trend.latest(record[..record.size - recent.size], baseline_minutes)
+  var found: List<Text?> = [falling_lease(recent, baseline)]
+  for at, well in lease_wells { found.push(falling_share(recent, baseline, at, well.name)) }
   found.filter_map(warning => warning)
 }
 

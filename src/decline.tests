@@ -105,3 +105,19 @@ test "a deep fall that has lasted a week is reported, whatever another tank lose
     expect found.any(warning => warning.starts_with("{subject} is down"))
   }
 }
+
+test "the third large loss in a week is no longer taken for a missing ticket" {
+  expect warned(daily_book(days(28, 10) + [-20, 10, 10, -20, 10, 10, -20]))[0]
+    == "Output is down 42%, from 10.00 to 5.71 barrels a day."
+  expect warned(daily_book(days(28, 10) + [-20, 10, 10, -20, 10, 10, 10, -20]), 36).is_empty()
+}
+
+test "nor is the third in a row, if the tanks are measured once a week" {
+  weeks = each(2, 3)
+  var lines = daily_lines(days(28, 10), _ => "")
+  for count in 1..=weeks {
+    lines.add("gauge {morning(28 + 7 * count)} north={380 - 14 * count}in,0in\n")
+  }
+
+  expect warned(book.parse(lines), 49).is_empty() == (weeks == 2)
+}
