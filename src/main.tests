@@ -249,3 +249,13 @@ test "an entry that only explains a loss shows what it corrected" with scenarios
     expect output("loss north 1").starts_with("Saved as line 10: loss 2027-03-01T09:00 north 1\n\n")
   })
 }
+
+test "a measurement with a mistyped year doesn't quietly stand in for the latest one"
+    with scenarios {
+  with_book(sample + "gauge 2028-02-28T19:00 north=1ft2in,4in south=4ft8in,2.5in\n", () => {
+    expect output("gauge north=1ft2in,4in south=9ft11in,2.5in").contains(
+      "An entry is dated 2028-02-28T19:00, which is in the future. "
+        + "Don't rely on these figures until it or the clock is corrected.\n"
+    )
+  })
+}
