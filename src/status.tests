@@ -43,3 +43,27 @@ test "the losses of the last thirty days are listed, and older ones are added up
 
     """)
 }
+
+table Dated | line: Str {
+  gauge     | "gauge TIME north=9in,0in south=0in,0in"
+  ticket    | "ticket TIME 1 north 5"
+  transfer  | "transfer TIME north south 5"
+  loss      | "loss TIME north 5"
+  well_test | "test TIME smith 5"
+}
+
+type Offset = Int where -1000 <= it <= 1_000_000
+
+test "an entry of any kind is pointed out just when it's dated in the future" (offset: Offset) {
+  at = Time { minutes: morning(2).minutes + each(offset, 0, 1) }
+  lease = book.parse("""
+    tank north 100in=100
+    tank south 100in=100
+    well smith
+    {each(Dated.all).line.replace("TIME", "{at}")}
+    gauge {morning(0)} north=70in,0in south=0in,0in
+    test {morning(0)} smith 6
+    loss {morning(1)} north 1
+    """)
+  expect shown(lease, 2).starts_with("An entry is dated {at},") == (at > morning(2))
+}
