@@ -82,5 +82,5 @@ Warnings
   after a switch, both tanks may be shown filling.
 - Since the last measurement, an entry can do no more than empty its tank, and the tank fills again from then. Within
   a minute, oil is taken to leave before any arrives.
-- If the book was edited to hold a time in the future, oil that leaves then makes no room until that time, and a
-  measurement then gives a tank no extra days.
+- If the book was edited to hold a time in the future, every run says so. Oil that leaves then makes no room until that
+  time. A measurement then still counts as the last one, and its days are counted from now.

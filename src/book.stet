@@ -23,6 +23,11 @@ pub data Book {
   movements: List<Movement>,
 } where every i in 1..measurements.size { measurements[i - 1].at < measurements[i].at }
 
+pub fn Book.latest_time(self) -> Time? {
+  tested = @wells.flat_map(well => well.tests.map(each => each.at))
+  (@measurements.map(each => each.at) + @movements.map(each => each.at) + tested).max()
+}
+
 pub data BadLine { number: Int, reason: Text }
 
 data Line { number: Int, entry: Entry }

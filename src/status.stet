@@ -14,12 +14,22 @@ const farthest_forecast_days = 365
 
 // Lists the losses of `period`, or else the recent ones.
 pub fn text(lease: Book, record: [Interval], now: Time, period: Period? = none) -> Text {
-  last = lease.measurements.last() else return "The tanks haven't been measured yet.\n"
+  caution = future_text(lease, now)
+  last = lease.measurements.last() else return caution + "The tanks haven't been measured yet.\n"
   recent = Period { from: last.at.date().plus_days(1 - days_of_losses), to: none }
-  tanks_text(lease, last, forecast.outlooks(lease, last, record, now), now)
+  caution
+    + tanks_text(lease, last, forecast.outlooks(lease, last, record, now), now)
     + "\n"
     + losses.text(record, lease.tanks, period else recent)
     + output_text(lease, record, now)
+}
+
+// The book isn't refused for this, since it may be the clock that's wrong.
+fn future_text(lease: Book, now: Time) -> Text {
+  latest = lease.latest_time() else return ""
+  if latest <= now { return "" }
+  "An entry is dated {latest}, which is in the future. "
+    + "Don't rely on these figures until it or the clock is corrected.\n\n"
 }
 
 fn tanks_text(lease: Book, last: Measurement, outlooks: [Outlook], now: Time) -> Text {
