@@ -76,3 +76,8 @@ test "a tank with only a trace of oil still has to be measured" {
   expect problem("gauge 2027-01-02T07:00 north=4.01in,4in\ngauge 2027-01-03T07:00 south=0in,0in")
     == "5: tank north has oil at 2027-01-02T07:00, so it must be measured at 2027-01-03T07:00 too"
 }
+
+test "a comment can't swallow the ticket on the next line" {
+  expect problem("# Late tickets\rticket 2027-01-01T08:00 1 north 9")
+    == "4: the comment runs on past a line break of the wrong kind. Retype that break"
+}
