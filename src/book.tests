@@ -81,3 +81,22 @@ test "a comment can't swallow the ticket on the next line" {
   expect problem("# Late tickets\rticket 2027-01-01T08:00 1 north 9")
     == "4: the comment runs on past a line break of the wrong kind. Retype that break"
 }
+
+test "with any of Unicode's line breaks, the book is either read whole or refused" {
+  line_break = each("\n", "\r\n", "\r", "\u{b}", "\u{c}", "\u{85}", "\u{2028}", "\u{2029}")
+  lines = [
+    "# The lease",
+    "tank north 10ft=120",
+    "gauge 2027-01-01T07:00 north=5ft,4in  # opening",
+    "ticket 2027-01-01T08:00 1 north 9  #",
+    "loss 2027-01-01T09:00 north 1",
+  ]
+
+  at = each(1..lines.size)
+  read = parse(lines[..at].join("\n") + line_break + lines[at..].join("\n")) catch e {
+    expect e.number == at and not line_break.ends_with("\n")
+    return
+  }
+
+  expect read == parse(lines.join("\n"))
+}
