@@ -48,6 +48,7 @@ Entries
 - A ticket number is used once, whoever the buyer. For a load from two tanks, enter 4471-a and 4471-b.
 - A second pickup, transfer or loss with the same time, tanks and barrels is refused, as is a pickup that's larger than
   its tank, or a reading above the top of the table.
+- Lines end with LF or CR LF. A book with another kind of line break inside a comment is refused.
 - Names and ticket numbers have letters, digits, - and _. Capitals are ignored.
 - Depths have up to three decimals of an inch, or halves, quarters or eighths. Barrels have up to two decimals. To
   rule out overflow, an entry can't exceed 1,000 feet or a million barrels.
