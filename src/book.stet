@@ -216,6 +216,12 @@ fn measure(gauge: Gauge, tanks: [Tank], wells: [Well]) -> Measurement {
   }
 
   claim if succeeds {
+    every at, tank in tanks {
+      result.readings[at] is none or result.readings[at] == gauge.readings.get(tank.name)
+    }
+  }
+
+  claim if succeeds {
     result.pumped.size == wells.size and every at, well in wells {
       result.pumped[at] is none or result.pumped[at] == gauge.pumped.get(well.name)
     }

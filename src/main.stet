@@ -115,6 +115,9 @@ fn save_entry(path: Path, words: [Str], note: Str?, now: Time) -> Addition {
   io.update(path, contents => {
     claim if succeeds and contents is some(had) { result.starts_with(had) }
 
+    // What's written is the text with the entry that the run will report as saved.
+    claim if succeeds { saved is some(reported) and result == reported.text.bytes }
+
     text = (contents else []).utf8() else fail io.error(path, :not_utf8)
     added = addition.add(text, words, note, now)
     saved = added
