@@ -18,6 +18,12 @@
    the tanks were switched in the same one, it has only the written amount, and a wrong one can show a tank that's
    filling as "not filling". A switch late in an interval also looks like a slow flow until the next measurement. The
    alternatives are an entry for each switch, or forecasting every tank as if it got all the flow.
+6. **Is a well with no test pumping?** Unless it's given hours, the book takes it to be idle, so the tested wells are
+   credited with its oil, and their shares seem to fall once it's tested. The alternative is to leave all production
+   unshared until every well has a test or 0 hours.
+7. **How should a leak that went on for days be entered?** A loss counts in the one interval that it's dated in, and has
+   no upper limit. Whatever part of it that interval wasn't short counts as production, while the other days stay
+   unexplained. So it takes an entry for each interval. The alternative is a loss with a first and a last date.
 
 ## What must always hold
 
@@ -53,8 +59,9 @@ Entries
 - Depths have up to three decimals of an inch, or halves, quarters or eighths. Barrels have up to two decimals. To
   rule out overflow, an entry can't exceed 1,000 feet or a million barrels.
 - Depths between a table's rows follow a straight line, to the nearest hundredth of a barrel.
-- A tank's table applies to all of its history. To use a new table from today on, add the tank under a new name, and
-  transfer the oil to it. Any difference between the two tables then shows once, as production or as a loss.
+- A tank's table applies to all of its history. To use a new table from today on, add the tank under a new name,
+  measure that as empty, and transfer the oil to it. Any difference between the two tables then shows once, as
+  production or as a loss.
 - A well's hours can exceed the time since the last measurement by at most one.
 
 The record

@@ -23,8 +23,8 @@ which is the oil that it makes in 24 hours of pumping.
 ## Each day
 
 Enter each tank's depth of liquid, a comma, and its depth of bottom water. The first measurement is the opening stock.
-A well is taken to have pumped the whole time since the last measurement, unless you give its `--hours`. Leave out
-`--at` to mean now.
+A well that has a test is taken to have pumped the whole time since the last measurement, unless you give its `--hours`.
+Leave out `--at` to mean now.
 
     tankbook gauge north=13ft2in,4in south=10ft,3in --at 2027-01-04T07:00
     tankbook gauge north=13ft2in,4in south=10ft10-3/4in,3in --at 2027-01-05T07:00
@@ -84,8 +84,9 @@ Proved, from the point where the book's lines have been read:
   test and number of hours goes to the tank or well that it names.
 - Opening stock plus production, less pickups and both kinds of loss, equals closing stock, for each interval and each
   total. An interval's stocks are the measured ones, and production is never negative.
-- Moving oil between two tanks and entering a transfer never raises production, even if the amount entered is wrong.
-  It lowers production by no more than the oil that had gone missing. If none had, it changes no figure of the balance.
+- Moving oil between two tanks and entering a transfer in that same interval never raises production, even if the amount
+  entered is wrong. It lowers production by no more than the oil that had gone missing. If none had, it changes no
+  figure of the balance.
 - If no tank is short once the transfers are counted as written, no loss is reported, and all that the tanks gained
   is production.
 - Each pickup between the first measurement and the last counts once. Its ticket changes the balance of the interval
@@ -97,24 +98,24 @@ Proved, from the point where the book's lines have been read:
   fewer.
 - In each interval the wells' shares add up to production. Each is within a hundredth of a barrel of its exact share,
   by that well's own latest test and its own hours, and a well that didn't pump gets none. Production is left unshared
-  only if a well pumped with no test, or if no well could have made any.
+  only if a well with no test was given hours, or if no well could have made any.
 - A tank's room is what its last measurement and the entries since then leave, where no entry does more than empty it.
   So it's never more than the tank holds above its water.
 - At the rate that it's given, the forecast is never later than the tank would run over, and early by no more than a
   minute and a hundredth of a barrel. A tank with no room is full now, with or without a rate, and a forecast of three
   days or less calls for a truck.
-- If the last interval took 20 hours or more, and a tank rose in it by over a barrel apart from transfers, that tank
-  doesn't run over before its forecast if it keeps on like that. Nor does one that rose by over a barrel in shorter
-  intervals within the last 20 hours, if it gains that much every 20 hours. The rest of choosing a rate is only tested,
-  and so is finding the rise in water.
-- What's saved begins with all the text that was in the book. The longer text ends with the new entry's line, and can
-  be read as a book.
+- If the last interval took 20 hours or more, and a tank rose in it by over a barrel, that tank doesn't run over
+  before its forecast if it keeps on like that. Nor does one that rose by over a barrel in shorter intervals within the
+  last 20 hours, if it gains that much every 20 hours. The rise is reckoned with tickets, losses and transfers as they
+  were entered. The rest of choosing a rate is only tested, and so is finding the rise in water.
+- What's saved begins with all the text that was in the book. It ends with the new entry's line, and can be read as a
+  book.
 
 Only tested: reading the entries and refusing bad or repeated ones, the printed tables, naming the tank that's short,
-the warnings about output, and saving through crashes, power cuts and runs at the same time. The report, with each
-well's barrels, is also compared with a simulated lease whose true production is known, and run on fifty years of
-entries. The forecast is compared with simulated tanks that fill steadily, and with wells that are switched between
-tanks or turned off, and transfers whose amounts are wrong.
+the warnings about output and dates, and saving through crashes, power cuts and runs at the same time. The report, with
+each well's barrels, is also compared with a simulated lease whose true production is known, and run on fifty years of
+entries. The forecast is compared with simulated tanks that fill steadily, and with weeks that have switches of tanks,
+idle wells and wrong amounts on transfers.
 
 Checked on every run: measurements are in order of time, and in a total each interval opens with the stock that the
 one before closed with.
