@@ -1,30 +1,5 @@
 # Notes
 
-## Open questions for the owner
-
-1. **What are "reported losses"?** They could be the losses that the family reports, such as a spill, or the
-   unexplained ones that the program reports. The book has both, in separate columns, and the balance takes off both.
-2. **What if the tanks disagree with the amount written for a transfer?** Believing the amount would count the
-   difference as production in one tank and as a loss in the other. So tanks that a transfer joined are added together
-   for that interval, and the report names any that came up short. Transfers from a to b and from b to c join all
-   three, since oil can pass from a to c. The price is that a real leak from one of them, in that same interval, lowers
-   their production first, and only the rest of it is an unexplained loss.
-3. **What about a transfer that nobody wrote down?** It looks just like a theft from one tank and a good day in
-   another. It shows as an unexplained loss and as production until it's entered.
-4. **Are a ticket's barrels gross or net?** The book takes them as what left the tank. If the family enters net
-   barrels, the buyer's deductions show up as small losses.
-5. **Should the family write down which tank the wells flow into?** The forecast infers it from the tanks' rises. After
-   a transfer it also goes by the week's last interval without one. But if there was a transfer in every interval, or
-   the tanks were switched in the same one, it has only the written amount, and a wrong one can show a tank that's
-   filling as "not filling". A switch late in an interval also looks like a slow flow until the next measurement. The
-   alternatives are an entry for each switch, or forecasting every tank as if it got all the flow.
-6. **Is a well with no test pumping?** Unless it's given hours, the book takes it to be idle, so the tested wells are
-   credited with its oil, and their shares seem to fall once it's tested. The alternative is to leave all production
-   unshared until every well has a test or 0 hours.
-7. **How should a leak that went on for days be entered?** A loss counts in the one interval that it's dated in, and has
-   no upper limit. Whatever part of it that interval wasn't short counts as production, while the other days stay
-   unexplained. So it takes an entry for each interval. The alternative is a loss with a first and a last date.
-
 ## What must always hold
 
 1. The book balances: opening stock plus production, less pickups and losses, is closing stock, to the hundredth of
@@ -52,6 +27,8 @@ Entries
 - A measurement covers all the tanks at once. A tank can join or be left out only while it has no oil, and nothing can
   be moved from or to it in an interval that lacks either of its readings.
 - A ticket number is used once, whoever the buyer. For a load from two tanks, enter 4471-a and 4471-b.
+- A ticket's barrels are gross: all that left the tank. If net barrels are entered, the buyer's deductions show as small
+  losses.
 - A second pickup, transfer or loss with the same time, tanks and barrels is refused, as is a pickup that's larger than
   its tank, or a reading above the top of the table.
 - Lines end with LF or CR LF. A book with another kind of line break inside a comment is refused.
@@ -66,11 +43,19 @@ Entries
 
 The record
 - An interval belongs to the date of the measurement that ends it.
+- Both kinds of loss count, in separate columns: the known ones that the family enters, and the unexplained ones.
+- A known loss counts in the one interval that it's dated in. Whatever part of it that interval wasn't short counts as
+  production.
+- Tanks that transfers joined, directly or through other tanks, count as one for that interval, whatever amounts were
+  written. The report names any that came up short. A leak from one of them then lowers their production first, and
+  only the rest of it is an unexplained loss.
+- A transfer that nobody entered shows as an unexplained loss and as production, until it's entered.
 - Every shortfall is an unexplained loss, however small. A leak that's slower than the flow into the same tank can't be
   seen, and shows as lower production.
 - Drained water needs no entry.
 - An interval is shared by the latest tests made by its end. A well takes no part before its first test, and a test of
   0 retires it.
+- A well with no test and no hours is idle, so the tested wells are credited with any oil that it made.
 - Production is "unshared" if a well was given hours with no test, or if no tested well pumped.
 
 Warnings
@@ -84,6 +69,7 @@ Warnings
   reported for 90 days.
 - The last interval is pointed out if it made under half or over double what the tests and hours suggest, and is off
   by more than a barrel.
+- Switches of tanks aren't written down. The forecast infers them from the tanks' rises.
 - The forecast counts oil and rising water, at the last day's rate or the last week's, whichever is faster. It assumes
   that the flow keeps going to the tanks that it last went to. A tank gets the largest of three shares: the last
   day's, that of the week's last interval that made over a barrel, and that of the last such one with no transfer. So

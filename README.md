@@ -67,6 +67,12 @@ The report begins:
     Total             18.01  12.01   6.03      0.00
     Hours pumped       72.0   72.0   58.0
 
+## The forecast
+
+You don't write down which tank the wells flow into, so the forecast goes by the tanks' rises. **It can be late just
+after a switch of tanks, or after a wrong amount on a transfer,** and may then show a tank that's filling as "not
+filling".
+
 ## The book
 
 The book is tankbook.txt in the current folder, or the file that `--book` names. It's plain text with a line for each
