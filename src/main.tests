@@ -259,3 +259,23 @@ test "a measurement with a mistyped year doesn't quietly stand in for the latest
     )
   })
 }
+
+test "a truck is called for a tank that transfers fill" with scenarios {
+  filled_by_transfers = """
+    tank a 15ft=180
+    tank b 15ft=180
+    gauge 2027-02-26T09:00 a=50in,0in b=140in,0in
+    transfer 2027-02-26T10:00 a b 10
+    gauge 2027-02-27T09:00 a=50in,0in b=150in,0in
+    transfer 2027-02-27T10:00 a b 10
+    gauge 2027-02-28T09:00 a=50in,0in b=160in,0in
+    transfer 2027-02-28T10:00 a b 10
+    gauge 2027-03-01T09:00 a=50in,0in b=170in,0in
+    """
+  with_book(filled_by_transfers, () => {
+    expect output("status").lines()[2..4] == [
+      "a     4ft2in    50.00   0.00  130.00  in 13.0 days, on 2027-03-14",
+      "b     14ft2in  170.00   0.00   10.00  in 1.0 days, on 2027-03-02. Call a truck!",
+    ]
+  })
+}
