@@ -1,0 +1,136 @@
+// Acts out a tank, south, that gets its oil only by transfers, and checks its forecast against how
+// fast it really rose. All amounts are in hundredths of a barrel.
+import ./book
+import ./forecast { Outlook }
+import ./ledger
+import ./units { Barrels, Time }
+
+const capacity = 100_000
+
+type Amount = Int where 0 <= it <= 2000
+
+// With so few lengths, an interval often ends exactly a week before the last.
+table Length | minutes: Int {
+  an_hour    | 60
+  a_day      | 24 * 60
+  three_days | 3 * 24 * 60
+}
+
+data Transfer { moved: Amount, written: Amount }
+type Transfers = List<Transfer> where it.size <= 2
+
+// What happens to south between two measurements.
+data Spell {
+  length: Length,
+  received: Transfers,
+  sent_back: Transfer?,
+  picked_up: Amount,
+  spilled: Amount,
+  stolen: Amount?,
+  water: Amount,  // at the end
+}
+
+type Spells = List<Spell> where it.size <= 10
+
+data Rise { end: Int, minutes: Int, amount: Int, had_transfer: Bool }
+
+type Lease {
+  north: Int = 50_000,
+  south: Int = 20_000,
+  water: Int = 0,
+  now: Time = Time { minutes: 0 },
+  rises: List<Rise> = [],
+  lines: List<Text> = ["tank north 1000in=1000", "tank south 1000in=1000"],
+}
+
+// Each inch is a barrel.
+fn Lease.write_gauge(edit self) {
+  south = "{Barrels.units(@south + @water)}in,{Barrels.units(@water)}in"
+  @lines.push("gauge {@now} north={Barrels.units(@north)}in,0in south={south}")
+}
+
+fn Lease.draw(edit self, wanted: Int) -> Int {
+  drawn = min(wanted, @south)
+  @south -= drawn
+  drawn
+}
+
+fn Lease.act(edit self, spell: Spell) {
+  @now = Time { minutes: @now.minutes + spell.length.minutes }
+  var rise = spell.water - @water
+  @water = spell.water
+  for ago, transfer in spell.received {
+    @north -= transfer.moved
+    @south += transfer.moved
+    rise += transfer.moved
+    at = Time { minutes: @now.minutes - ago }
+    @lines.push("transfer {at} north south {Barrels.units(transfer.written)}")
+  }
+
+  if spell.sent_back is some(transfer) {
+    moved = @draw(transfer.moved)
+    @north += moved
+    rise -= moved
+    @lines.push("transfer {@now} south north {Barrels.units(transfer.written)}")
+  }
+
+  picked_up = @draw(spell.picked_up)
+  spilled = @draw(spell.spilled)
+  rise -= @draw(spell.stolen else 0)
+  @lines.push("ticket {@now} {@now.minutes} south {Barrels.units(picked_up)}")
+  @lines.push("loss {@now} south {Barrels.units(spilled)}")
+  @write_gauge()
+  @rises.push(Rise {
+    end: @now.minutes,
+    minutes: spell.length.minutes,
+    amount: max(rise, 0),
+    had_transfer: not spell.received.is_empty(),
+  })
+}
+
+fn lease_after(spells: [Spell]) -> Lease {
+  var lease = Lease {}
+  lease.write_gauge()
+  for spell in spells { lease.act(spell) }
+  lease
+}
+
+// The minutes until south is full if it goes on like this, or none if transfers aren't filling it.
+fn Lease.truth(self) -> Int? {
+  week = @rises.filter(rise => @now.minutes - rise.end < 7 * 24 * 60)
+  risen = week.sum(rise => rise.amount)
+  if week.count(rise => rise.had_transfer) < 2 or risen <= 100 { return none }
+  (capacity - @south - @water) * week.sum(rise => rise.minutes) / risen
+}
+
+fn Lease.forecast(self) -> Int? {
+  written = book.parse(@lines.join("\n"))
+  last = written.measurements[written.measurements.size - 1]
+  found = forecast.outlooks(written, last, ledger.intervals(written), @now)
+  if found[1] is :full_in(left) { left } else { none }
+}
+
+test "a tank that transfers keep filling doesn't run over before its forecast" (spells: Spells) {
+  lease = lease_after(spells)
+  if lease.truth() is some(full) { expect lease.forecast() is some(left) and left <= full }
+}
+
+// Rising water, or more oil than the transfers account for, would be taken for the wells' flow.
+fn without_flow(spell: Spell) -> Spell {
+  Spell {
+    ..spell,
+    received: spell.received.map(each => Transfer {
+      ..each,
+      written: max(each.written, each.moved),
+    }),
+    sent_back: spell.sent_back.map(each => Transfer { ..each, written: 0 }),
+    water: 0,
+  }
+}
+
+test "with no sign of the wells' flow, a tank's forecast is just that of its transfers" (
+  spells: Spells,
+) {
+  lease = lease_after(spells.map(without_flow))
+  expect lease.forecast() == lease.truth()
+}
