@@ -16,6 +16,8 @@
    over before the time that's forecast. A truck is called for three days before that, or at once if there's no room.
    A tank that rose by over a barrel in the last day, apart from transfers, is never taken to fill more slowly. A day
    here is 20 hours or more, and a rise in less time than that is spread over 20 hours.
+9. A tank that transfers keep filling doesn't run over before its forecast, if it goes on rising as measured over the
+   last week. Allowing for transfers never makes a forecast later, and has no part in the balance or the wells' shares.
 
 ## Other rules that a user would notice
 
@@ -74,6 +76,8 @@ Warnings
   that the flow keeps going to the tanks that it last went to. A tank gets the largest of three shares: the last
   day's, that of the week's last interval that made over a barrel, and that of the last such one with no transfer. So
   after a switch, both tanks may be shown filling.
+- A tank has no measured rise in an interval at whose start it wasn't measured, so the water that it joins with doesn't
+  count. That interval still counts in the week's length.
 - Since the last measurement, an entry can do no more than empty its tank, and the tank fills again from then. Within
   a minute, oil is taken to leave before any arrives.
 - If the book was edited to hold a time in the future, every run says so. Oil that leaves then makes no room until that

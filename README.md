@@ -73,6 +73,12 @@ You don't write down which tank the wells flow into, so the forecast goes by the
 after a switch of tanks, or after a wrong amount on a transfer,** and may then show a tank that's filling as "not
 filling".
 
+A tank that's filled by transfers is forecast from the intervals that end less than 7 days before the last measurement.
+Its measured rise in each is its oil and water at the end, less those at the start, plus its pickups and known losses,
+or 0 if that's negative. The amounts written on transfers play no part. If it received a transfer in two or more of
+those intervals, and its rises in all of them add up to over a barrel, it's taken to fill at least as fast as that sum
+over their whole length.
+
 ## The book
 
 The book is tankbook.txt in the current folder, or the file that `--book` names. It's plain text with a line for each

@@ -40,7 +40,7 @@ fn total(movements: [Movement], kind: Kind) -> Barrels {
 }
 
 // The rise in a tank, counting what was picked up or known to be lost, but no transfers.
-spec fn gain_of(opening: [Volume], closing: [Volume], movements: [Movement], tank: Int) -> Int {
+pub spec fn gain_of(opening: [Volume], closing: [Volume], movements: [Movement], tank: Int) -> Int {
   if not 0 <= tank < min(opening.size, closing.size) { return 0 }
   closing[tank].units - opening[tank].units + movements.sum(each => each.removed_from(tank))
 }
@@ -51,7 +51,7 @@ spec fn removed(movements: [Movement]) -> Int {
   movements.sum(movement => movement.removed_from(movement.tank))
 }
 
-fn gains(opening: [Volume], closing: [Volume], movements: [Movement]) -> List<Barrels> {
+pub fn gains(opening: [Volume], closing: [Volume], movements: [Movement]) -> List<Barrels> {
   require opening.size == closing.size, movements.all(movement => movement.tank < opening.size)
   claim result.size == opening.size
   claim every tank, gain in result { gain.units == gain_of(opening, closing, movements, tank) }

@@ -60,7 +60,24 @@ fn tank_outlook(
     result is :full_in(left) and (left <= 0 or lasts(lease, last, tank, speed, now, left, 0))
   }
 
-  outlook(lease, last, tank, fill_rate(share, record, last, tank), now)
+  flow = fill_rate(share, record, last, tank)
+  by_flow = outlook(lease, last, tank, flow, now)
+  measured = rate_with_transfers(record, last, tank) else return by_flow
+
+  // What has flowed in is rounded down, so a slightly faster rate can give a later time.
+  sooner(by_flow, outlook(lease, last, tank, at_least(flow, measured), now))
+}
+
+fn sooner(one: Outlook, other: Outlook) -> Outlook {
+  :full_in(other_left) = other else return one
+  if one is :full_in(left) and left <= other_left { one } else { other }
+}
+
+// How fast the tank rose in the last week, if it received transfers in more than one interval.
+fn rate_with_transfers(record: [Interval], last: Measurement, tank: Size) -> Rate? {
+  last_week = record.filter(each => last.at.minutes - each.end.minutes < week)
+  if last_week.count(each => each.received_transfer[tank]) < 2 { return none }
+  trend.rate(last_week, each => each.measured_rises[tank])
 }
 
 // The flow leaves out days with a missing ticket, so it can be slower than a tank's own rise. The
@@ -220,7 +237,7 @@ fn shares_of_flow(record: [Interval]) -> List<Rate>? {
   // That day may hide a switch, or have had the wells off or a wrong amount on a transfer. So a
   // tank gets no less than in the last interval with a clear flow, or the last without a transfer.
   flowing = trend.latest(record, week).filter(each => liquid_made(each) > gauge_error)
-  without_transfers = flowing.filter(each => not each.has_transfer)
+  without_transfers = flowing.filter(each => not each.has_transfer())
   List.filled_by(guide[0].tank_gains.size, tank => {
     latest = share_by(flowing.last_items(1), flow, tank)
     surest = share_by(without_transfers.last_items(1), flow, tank)

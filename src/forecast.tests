@@ -180,3 +180,55 @@ test "a wrong amount on a transfer doesn't take the flow from the tank that's fi
   transfer = "transfer 1970-01-02T09:00 north south {each(30, 40, 45)}\n"
   expect after(transfer + "gauge {morning(2)} north=40in,0in south=60in,0in", 2).cut(' ').0 == "6.0"
 }
+
+// North stays at 80 barrels, and sends some to south.
+fn sent_south(day: Int, reading: Str, written: Str = "10") -> Text {
+  "transfer {morning(day)} north south {written}\n"
+    + "gauge {morning(day)} north=80in,0in south={reading}\n"
+}
+
+test "transfers fill a tank once it has had them in two intervals" {
+  expect south_after(sent_south(2, "20in,0in") + sent_south(3, "30in,0in"), 3) == "10.5"
+  twice_in_a_day = "transfer 1970-01-02T09:00 north south 10\n" + sent_south(2, "30in,0in")
+  expect south_after(twice_in_a_day, 2) == "never"
+}
+
+test "transfers have to raise a tank by over a barrel in all" {
+  first = sent_south(2, "10.5in,0in")
+  expect south_after(first + sent_south(3, "11in,0in"), 3) == "never"
+  expect south_after(first + sent_south(3, "11.01in,0in"), 3) == "264.3"
+}
+
+test "a faster flow into a tank stands, whatever its transfers average" {
+  expect south_after(sent_south(2, "11in,0in", "1") + sent_south(3, "40in,0in", "1"), 3) == "2.1"
+}
+
+test "water that a tank had when it joined isn't part of its rise by transfers" {
+  joined = """
+    tank spare 100in=100
+    gauge {morning(2)} north=90in,0in south=10in,0in spare=30in,30in
+    transfer {morning(3)} north spare 10
+    gauge {morning(3)} north=90in,0in south=10in,0in spare=40in,30in
+    transfer {morning(4)} north spare 10
+    gauge {morning(4)} north=90in,0in south=10in,0in spare=50in,30in
+    """
+  expect after(joined, 4) == "1.0 never 10.0"
+}
+
+// South rises by 1.44 barrels a day, and by 1.43 without its transfers. In the ten minutes before
+// it's emptied, only the faster of those comes to a hundredth of a barrel.
+test "rounding doesn't let transfers make a forecast later" {
+  lease = book.parse("""
+    tank north 100in=100
+    tank south 100in=100
+    gauge {morning(0)} north=100in,0in south=0in,0in
+    transfer {morning(1)} north south 0.01
+    gauge {morning(1)} north=99.99in,0in south=1.44in,0in
+    transfer {morning(2)} north south 0.01
+    gauge {morning(2)} north=99.98in,0in south=2.88in,0in
+    ticket 1970-01-03T07:10 1 south 3
+    transfer 1970-01-03T07:10 north south 99.9
+    """)
+  now = Time { minutes: morning(2).minutes + 10 }
+  expect outlooks(lease, lease.measurements[2], ledger.intervals(lease), now)[1] == :full_in(90)
+}

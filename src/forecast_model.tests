@@ -17,11 +17,16 @@ data Flow { oil: PerHour, water: PerHour }
 type Step = wait(Hours) | pick_up(Tank, Amount) | transfer_from(Tank, Amount) | measure
 type Steps = List<Step> where it.size <= 20
 
+// From one measurement to the next. The lists have an item for each tank.
+data Spell { start: Int, end: Int, rise: List<Int> = [0, 0], received: List<Bool> = [false, false] }
+
 type Lease {
   flows: List<Flow>,
   oil: List<Int> = [9000, 1000],
   water: List<Int> = [400, 0],
   now: Time = Time { minutes: 0 },
+  spells: List<Spell> = [],
+  current: Spell = Spell { start: 0, end: 0 },
   lines: List<Text> = ["tank north 200in=200", "tank south 200in=200"],
 }
 
@@ -33,7 +38,9 @@ fn Lease.per_hour(self, tank: Tank) -> Int { @flows[Int(tank)].oil + @flows[Int(
 fn Lease.pass_an_hour(edit self) -> Bool {
   if Tank.all.any(tank => @room(tank) < @per_hour(tank)) { return false }
   @now = Time { minutes: @now.minutes + 60 }
+  @current.end = @now.minutes
   for tank in 0..2 {
+    @current.rise[tank] += @flows[tank].oil + @flows[tank].water
     @oil[tank] += @flows[tank].oil
     @water[tank] += @flows[tank].water
   }
@@ -64,13 +71,33 @@ fn Lease.act(edit self, step: Step) {
       drawn = min(wanted, min(@oil[Int(from)], @room(to)))
       @oil[Int(from)] -= drawn
       @oil[Int(to)] += drawn
+      @current.rise[Int(from)] -= drawn
+      @current.rise[Int(to)] += drawn
+      @current.received[Int(to)] = true
       @lines.push("transfer {@now} {from} {to} {Barrels.units(drawn)}")
     }
-    :measure => @write_gauge()
+    :measure => {
+      @write_gauge()
+      @spells.push(@current)
+      @current = Spell { start: @now.minutes, end: @now.minutes }
+    }
   }
 }
 
 fn Lease.truth(self, tank: Tank) -> Outlook {
+  // A tank that transfers keep filling goes on rising as measured, from the last measurement.
+  week = @spells.filter(spell => @current.start - spell.end < 7 * 24 * 60)
+  risen = week.sum(spell => max(spell.rise[Int(tank)], 0))
+  minutes = week.sum(spell => spell.end - spell.start)
+  if week.count(spell => spell.received[Int(tank)]) >= 2
+      and risen > 100
+      and risen * 60 > @per_hour(tank) * minutes {
+    elapsed = @now.minutes - @current.start
+    return :full_in(
+      max((@room(tank) + @per_hour(tank) * elapsed / 60) * minutes / risen - elapsed, 0)
+    )
+  }
+
   if @per_hour(tank) > 0 { return :full_in(@room(tank) * 60 / @per_hour(tank)) }
   if @room(tank) == 0 { :full_in(0) } else { :not_filling }
 }
@@ -80,11 +107,7 @@ fn from_now(found: Outlook) -> Outlook {
   if found is :full_in(minutes) { :full_in(max(minutes, 0)) } else { found }
 }
 
-test "with steady wells and true entries, the forecast is right to the minute" (
-  north: Flow,
-  south: Flow,
-  steps: Steps,
-) {
+fn check_forecast(north: Flow, south: Flow, steps: [Step]) {
   var lease = Lease { flows: [north, south] }
   lease.write_gauge()
   lease.act(:measure)
@@ -95,4 +118,22 @@ test "with steady wells and true entries, the forecast is right to the minute" (
     found = forecast.outlooks(written, last, ledger.intervals(written), lease.now)
     expect found.map(from_now).reversed() == Tank.all.map(tank => lease.truth(tank))
   }
+}
+
+test "with steady wells and true entries, the forecast is right to the minute" (
+  north: Flow,
+  south: Flow,
+  steps: Steps,
+) {
+  check_forecast(north, south, steps)
+}
+
+test "transfers add to a tank's rising water" {
+  check_forecast(Flow { oil: 0, water: 0 }, Flow { oil: 0, water: 12 }, [
+    :transfer_from(:north, 28),
+    :measure,
+    :transfer_from(:north, 13),
+    :measure,
+    :wait(5),
+  ])
 }

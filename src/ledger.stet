@@ -14,7 +14,8 @@ pub type Interval {
   pub readonly end: Time,
   pub readonly balance: Balance,
   pub readonly tank_gains: List<Barrels>,  // for each tank, and negative if it's short
-  pub readonly has_transfer: Bool,  // if so, tank_gains are only as good as the amount written
+  pub readonly measured_rises: List<Barrels>,  // in each tank's liquid, wherever that came from
+  pub readonly received_transfer: List<Bool>,  // for each tank
   pub readonly new_water: List<Barrels>,  // for each tank
   pub readonly runs: List<Run>,  // for each well
   pub readonly shares: List<Barrels>?,  // for each well, or none if the production can't be shared
@@ -23,6 +24,9 @@ pub type Interval {
   claim if @shares is some(barrels) { wells.is_fair(barrels, @balance.production, @runs) }
 
 pub fn Interval.minutes(self) -> Int { @end.minutes - @start.minutes }
+
+// If so, tank_gains are only as good as the amount written.
+pub fn Interval.has_transfer(self) -> Bool { @received_transfer.has(true) }
 
 // The intervals that end on these dates. Either end may be open.
 pub data Period { from: Date?, to: Date? }
@@ -60,6 +64,20 @@ fn water_rise(earlier: Measurement, later: Measurement, tank: Size) -> Barrels {
   if earlier.readings[tank] is none { 0 } else { max(later.water[tank] - earlier.water[tank], 0) }
 }
 
+// How far each tank's oil and water rose together, with its pickups and known losses added back.
+// What a tank held when it joined isn't a rise.
+fn measured_rises(
+  earlier: Measurement,
+  later: Measurement,
+  movements: [Movement],
+) -> List<Barrels> {
+  oil = balance.gains(earlier.oil, later.oil, movements)
+  List.filled_by(oil.size, tank => {
+    water = later.water[tank] - earlier.water[tank]
+    if earlier.readings[tank] is none { 0 } else { max(oil[tank] + water, 0) }
+  })
+}
+
 spec fn has_each_wells_run(interval: Interval, lease_wells: [Well], later: Measurement) -> Bool {
   interval.runs.size == lease_wells.size and every at, well in lease_wells {
     at < later.pumped.size
@@ -83,6 +101,8 @@ fn Interval.new(book: Book, earlier: Measurement, later: Measurement) -> Interva
   movements = movements_between(book.movements, earlier.at, later.at)
   oil = balance_between(earlier, later, movements)
   tank_gains = balance.gains_as_written(earlier.oil, later.oil, movements)
+  received_transfer =
+    List.filled_by(book.tanks.size, tank => movements.any(each => each.kind == :transfer(tank)))
   new_water = List.filled_by(book.tanks.size, tank => water_rise(earlier, later, tank))
   runs = List.filled_by(
     book.wells.size,
@@ -94,7 +114,8 @@ fn Interval.new(book: Book, earlier: Measurement, later: Measurement) -> Interva
     end: later.at,
     balance: oil,
     tank_gains,
-    has_transfer: movements.any(movement => movement.kind is :transfer(_)),
+    measured_rises: measured_rises(earlier, later, movements),
+    received_transfer,
     new_water,
     runs,
     shares,

@@ -279,3 +279,93 @@ test "a truck is called for a tank that transfers fill" with scenarios {
     ]
   })
 }
+
+// The tanks' rows in the status of a book that's dated in the future, where the clock has no part.
+fn expect_tanks(text: Str, rows: [Str]) {
+  with_book(text, () => { expect output("status").lines()[4..6] == rows })
+}
+
+test "a tank that transfers have all but filled may be full now" with scenarios {
+  written = """
+    tank a 15ft=18000
+    tank b 15ft=180
+    gauge 2999-01-04T07:00 a=1in,0in b=119.99in,0in
+    transfer 2999-01-04T10:00 a b 20
+    gauge 2999-01-05T07:00 a=1in,0in b=139.99in,0in
+    transfer 2999-01-05T10:00 a b 20
+    gauge 2999-01-06T07:00 a=1in,0in b=159.99in,0in
+    transfer 2999-01-06T10:00 a b 20
+    gauge 2999-01-07T07:00 a=1in,0in b=179.99in,0in
+    """
+  expect_tanks(written, [
+    "a     0ft1in       100.00   0.00  17900.00  in over a year",
+    "b     14ft11.99in  179.99   0.00      0.01  may be full now. Call a truck!",
+  ])
+}
+
+test "a tank fills by transfers that outrun the wells" with scenarios {
+  written = """
+    tank a 15ft=18000
+    tank b 15ft=18000
+    gauge 2999-01-05T07:00 a=1in,0in b=1in,0in
+    transfer 2999-01-05T10:00 a b 20
+    gauge 2999-01-06T07:00 a=0.9in,0in b=1.2in,0in
+    transfer 2999-01-06T10:00 a b 20
+    gauge 2999-01-07T07:00 a=0.8in,0in b=1.4in,0in
+    """
+  expect_tanks(written, [
+    "a     0ft0.8in   80.00   0.00  17920.00  in over a year",
+    "b     0ft1.4in  140.00   0.00  17860.00  in over a year",
+  ])
+}
+
+test "a missing ticket doesn't cancel a tank's rise by transfers" with scenarios {
+  written = """
+    tank a 15ft=18000
+    tank b 15ft=18000
+    gauge 2999-01-04T07:00 a=1in,0in b=1.5in,0in
+    gauge 2999-01-05T07:00 a=1in,0in b=0.1in,0in
+    transfer 2999-01-05T10:00 a b 10
+    gauge 2999-01-06T07:00 a=1in,0in b=0.2in,0in
+    transfer 2999-01-06T10:00 a b 10
+    gauge 2999-01-07T07:00 a=1in,0in b=0.3in,0in
+    """
+  expect_tanks(written, [
+    "a     0ft1in    100.00   0.00  17900.00  in over a year",
+    "b     0ft0.3in   30.00   0.00  17970.00  in over a year",
+  ])
+}
+
+test "a transfer doesn't count if its interval ended seven days before the last" with scenarios {
+  written = """
+    tank a 15ft=18000
+    tank b 15ft=18000
+    gauge 2999-01-01T07:00 a=1in,0in b=1in,0in
+    transfer 2999-01-01T10:00 a b 10
+    gauge 2999-01-02T07:00 a=1in,0in b=1.1in,0in
+    gauge 2999-01-08T07:00 a=1.6in,0in b=1.1in,0in
+    transfer 2999-01-08T10:00 a b 10
+    gauge 2999-01-09T07:00 a=1.6in,0in b=1.2in,0in
+    """
+  expect_tanks(written, [
+    "a     0ft1.6in  160.00   0.00  17840.00  in over a year",
+    "b     0ft1.2in  120.00   0.00  17880.00  not filling",
+  ])
+}
+
+test "a transfer counts if its interval ended six days before the last" with scenarios {
+  written = """
+    tank a 15ft=18000
+    tank b 15ft=18000
+    gauge 2999-01-02T07:00 a=1in,0in b=1in,0in
+    transfer 2999-01-02T10:00 a b 10
+    gauge 2999-01-03T07:00 a=1in,0in b=1.1in,0in
+    gauge 2999-01-08T07:00 a=1.5in,0in b=1.1in,0in
+    transfer 2999-01-08T10:00 a b 10
+    gauge 2999-01-09T07:00 a=1.5in,0in b=1.2in,0in
+    """
+  expect_tanks(written, [
+    "a     0ft1.5in  150.00   0.00  17850.00  in over a year",
+    "b     0ft1.2in  120.00   0.00  17880.00  in over a year",
+  ])
+}
