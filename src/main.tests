@@ -369,3 +369,32 @@ test "a transfer counts if its interval ended six days before the last" with sce
     "b     0ft1.2in  120.00   0.00  17880.00  in over a year",
   ])
 }
+
+test "a loss that's larger than its tank is refused" with scenarios {
+  emptied = """
+    tank a 15ft=180
+    gauge 2026-01-04T07:00 a=180in,0in
+    gauge 2999-01-05T07:00 a=0in,0in
+
+    """
+  barrels = each("5000", "180.01")
+  with_book(emptied, () => {
+    expect run_command("loss a {barrels} --at 2026-01-04T10:00")
+      == failure(1, "not saved: tank a holds only 180.00 barrels")
+    expect read_file("tankbook.txt") == emptied
+    expect output("loss a 180 --at 2026-01-04T10:00").starts_with("Saved as line 4")
+  })
+}
+
+test "a book with a loss that's larger than its tank gives no figures" with scenarios {
+  mistyped = """
+    tank a 15ft=180
+    gauge 2026-01-04T07:00 a=100in,0in
+    loss 2026-01-04T10:00 a 5000
+    gauge 2026-01-05T07:00 a=60in,0in
+    """
+  with_book(mistyped, () => {
+    expect run_command("report")
+      == failure(2, "line 3 of the book: tank a holds only 180.00 barrels")
+  })
+}
