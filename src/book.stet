@@ -47,6 +47,13 @@ spec fn follows_tables(measurement: Measurement, tanks: [Tank]) -> Bool {
     }
 }
 
+// All but a transfer takes oil off the lease, and so can add its barrels to production.
+spec fn fits_its_tank(movement: Movement, tanks: [Tank]) -> Bool {
+  movement.kind is :transfer(_)
+    or (tanks.get(movement.tank) is some(tank)
+      and movement.barrels <= tank.tank_table.top().barrels)
+}
+
 // Fails with a line that's wrong. No entry is ever skipped, since the totals would then be wrong.
 pub fn parse(text: Str) -> Book {
   claim if succeeds {
@@ -58,6 +65,11 @@ pub fn parse(text: Str) -> Book {
     result.movements == movements_of(lines, result.tanks)
       and has_own_tests(result.wells, lines)
       and has_each_gauge(result.measurements, lines, result.tanks, result.wells)
+  }
+
+  // No entry takes more oil off the lease than its tank can hold.
+  claim if succeeds {
+    every movement in result.movements { fits_its_tank(movement, result.tanks) }
   }
 
   lines = read_lines(text)
