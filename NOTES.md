@@ -18,6 +18,7 @@
    here is 20 hours or more, and a rise in less time than that is spread over 20 hours.
 9. A tank that transfers keep filling doesn't run over before its forecast, if it goes on rising as measured over the
    last week. Allowing for transfers never makes a forecast later, and has no part in the balance or the wells' shares.
+10. No single known loss or pickup is larger than its tank.
 
 ## Other rules that a user would notice
 
@@ -31,8 +32,8 @@ Entries
 - A ticket number is used once, whoever the buyer. For a load from two tanks, enter 4471-a and 4471-b.
 - A ticket's barrels are gross: all that left the tank. If net barrels are entered, the buyer's deductions show as small
   losses.
-- A second pickup, transfer or loss with the same time, tanks and barrels is refused, as is a pickup that's larger than
-  its tank, or a reading above the top of the table.
+- A second pickup, transfer or loss with the same time, tanks and barrels is refused, as is a pickup or a loss that's
+  larger than its tank, or a reading above the top of the table.
 - Lines end with LF or CR LF. A book with another kind of line break inside a comment is refused.
 - Names and ticket numbers have letters, digits, - and _. Capitals are ignored.
 - Depths have up to three decimals of an inch, or halves, quarters or eighths. Barrels have up to two decimals. To

@@ -67,6 +67,11 @@ The report begins:
     Total             18.01  12.01   6.03      0.00
     Hours pumped       72.0   72.0   58.0
 
+## Known losses
+
+A loss that's larger than its tank is refused, as a pickup is. So is a book that already has one, until you correct the
+line that's named.
+
 ## The forecast
 
 You don't write down which tank the wells flow into, so the forecast goes by the tanks' rises. **It can be late just
@@ -94,6 +99,7 @@ Proved, from the point where the book's lines have been read:
 
 - Each ticket, transfer and loss goes into the record once, with its own time, tanks and barrels. Each reading, well
   test and number of hours goes to the tank or well that it names.
+- No ticket or loss in the book is for more barrels than its tank holds.
 - Opening stock plus production, less pickups and both kinds of loss, equals closing stock, for each interval and each
   total. An interval's stocks are the measured ones, and production is never negative.
 - Moving oil between two tanks and entering a transfer in that same interval never raises production, even if the amount

@@ -301,6 +301,9 @@ spec fn movements_of(lines: [Line], tanks: [Tank]) -> [Movement] {
 fn read_movements(lines: [Line], tanks: [Tank], measurements: [Measurement]) -> List<Movement> {
   // No ticket, transfer or loss is dropped, and none is counted twice.
   claim if succeeds { result == movements_of(lines, tanks) }
+  claim if succeeds {
+    every movement in result { fits_its_tank(movement, tanks) }
+  }
 
   var ticket_lines = Map<Text, Int>(), movement_lines = Map<Movement, Int>()
   for line in lines {
@@ -369,6 +372,8 @@ fn movement_in(written: Entry, tanks: [Tank]) -> Movement? {
 }
 
 fn check_movement(movement: Movement, tanks: [Tank], measurements: [Measurement]) {
+  claim if succeeds { fits_its_tank(movement, tanks) }
+
   next = measurements.partition_point(measurement => measurement.at < movement.at)
   if next == 0 {
     fail refusal("the tanks weren't measured before {movement.at}")
@@ -379,14 +384,13 @@ fn check_movement(movement: Movement, tanks: [Tank], measurements: [Measurement]
 
   from = tanks[movement.tank]
   match movement.kind {
-    :pickup => if movement.barrels > from.tank_table.top().barrels {
+    :pickup | :known_loss => if movement.barrels > from.tank_table.top().barrels {
       fail refusal("tank {from.name} holds only {from.tank_table.top().barrels} barrels")
     }
     :transfer(to) => {
       if to == movement.tank { fail refusal("a transfer needs two different tanks") }
       check_is_measured(to, tanks, around)
     }
-    :known_loss => {}
   }
 }
 

@@ -37,6 +37,8 @@ test problem {
   "ticket 2027-01-01T07:00 1 north 9"        => "4: the tanks weren't measured before 2027-01-01T07:00"
   "ticket 2027-01-01T07:01 1 north 120"      => "none"
   "ticket 2027-01-01T07:01 1 north 120.01"   => "4: tank north holds only 120.00 barrels"
+  "loss 2027-01-01T07:01 north 120"          => "none"
+  "loss 2027-01-01T07:01 north 120.01"       => "4: tank north holds only 120.00 barrels"
   "ticket 2027-01-01T08:00 1 south 9"        => "4: tank south wasn't measured at 2027-01-01T07:00"
   "transfer 2027-01-01T08:00 north south 9"  => "4: tank south wasn't measured at 2027-01-01T07:00"
   "transfer 2027-01-01T08:00 north north 9"  => "4: a transfer needs two different tanks"

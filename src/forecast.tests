@@ -52,7 +52,7 @@ test "no entry does more than empty a tank" {
   expect room_after([tickets[0], tickets[1]]) == 170
   expect room_after([tickets[0], tickets[1], "transfer {morning(2)} south north 100"]) == 170
   expect room_after(["transfer {morning(16)} south north 100", tickets[0], tickets[1]]) == 70
-  expect room_after(["loss {morning(1)} north 5000"]) == 170
+  expect room_after(["loss {morning(1)} north 180"]) == 170
 }
 
 test "oil that arrives in the minute of a pickup is taken to stay" {
