@@ -47,8 +47,7 @@ Entries
 The record
 - An interval belongs to the date of the measurement that ends it.
 - Both kinds of loss count, in separate columns: the known ones that the family enters, and the unexplained ones.
-- A known loss counts in the one interval that it's dated in. Whatever part of it that interval wasn't short counts as
-  production.
+- Whatever part of a known loss its interval wasn't short counts as production.
 - Tanks that transfers joined, directly or through other tanks, count as one for that interval, whatever amounts were
   written. The report names any that came up short. A leak from one of them then lowers their production first, and
   only the rest of it is an unexplained loss.

@@ -69,6 +69,10 @@ The report begins:
 
 ## Known losses
 
+**A loss counts in the one interval that it's dated in.** For a leak of several days, enter each interval's part
+separately, with an `--at` in that interval. The program reminds you of this whenever it saves a loss. If a tank leaked
+3 barrels on each of three days, one loss of 9 would add 6 to production, and leave 6 unexplained.
+
 A loss that's larger than its tank is refused, as a pickup is. So is a book that already has one, until you correct the
 line that's named.
 

@@ -65,6 +65,8 @@ Visit is cli.Cli { hours as "--hours WELL=HOURS", at as "--at TIME" }
 Command is cli.Cli { well_test as "test" }
 Note is cli.Cli
 
+const loss_advice = "A loss counts in one interval. For a leak of several days, enter each interval's part separately.\n"
+
 fn local_time() -> Time {
   local = zone.local(system.time_zone()).to_local(Clock.now())
   Time.of(local.date, local.time)
@@ -95,14 +97,15 @@ fn run(path: Path, command: Command, now: Time) -> Text {
     :transfer(from, to, barrels, options) =>
       enter(path, ["transfer", options.at else "{now}", from, to, barrels], options.note, now)
     :loss(tank, barrels, options) =>
-      enter(path, ["loss", options.at else "{now}", tank, barrels], options.note, now)
+      enter(path, ["loss", options.at else "{now}", tank, barrels], options.note, now, loss_advice)
   }
 }
 
-fn enter(path: Path, words: List<Text>, note: Str?, now: Time) -> Text {
+fn enter(path: Path, words: List<Text>, note: Str?, now: Time, advice: Str = "") -> Text {
   added = save_entry(path, words.map(word => word[..]), note, now)
   record = ledger.intervals(added.after)
   "Saved as line {added.line_number}: {added.line}\n"
+    + advice
     + report.changes(ledger.intervals(added.before), record)
     + "\n{status.text(added.after, record, now)}"
 }
