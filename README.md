@@ -86,7 +86,7 @@ A tank that's filled by transfers is forecast from the intervals that end less t
 Its measured rise in each is its oil and water at the end, less those at the start, plus its pickups and known losses,
 or 0 if that's negative. The amounts written on transfers play no part. If it received a transfer in two or more of
 those intervals, and its rises in all of them add up to over a barrel, it's taken to fill at least as fast as that sum
-over their whole length.
+over their whole length. That's an average, so the forecast can also be late in the first week of such transfers.
 
 ## The book
 
@@ -103,7 +103,7 @@ Proved, from the point where the book's lines have been read:
 
 - Each ticket, transfer and loss goes into the record once, with its own time, tanks and barrels. Each reading, well
   test and number of hours goes to the tank or well that it names.
-- No ticket or loss in the book is for more barrels than its tank holds.
+- No ticket or known loss in the book is for more barrels than its tank holds.
 - Opening stock plus production, less pickups and both kinds of loss, equals closing stock, for each interval and each
   total. An interval's stocks are the measured ones, and production is never negative.
 - Moving oil between two tanks and entering a transfer in that same interval never raises production, even if the amount
@@ -129,15 +129,18 @@ Proved, from the point where the book's lines have been read:
 - If the last interval took 20 hours or more, and a tank rose in it by over a barrel, that tank doesn't run over
   before its forecast if it keeps on like that. Nor does one that rose by over a barrel in shorter intervals within the
   last 20 hours, if it gains that much every 20 hours. The rise is reckoned with tickets, losses and transfers as they
-  were entered. The rest of choosing a rate is only tested, and so is finding the rise in water.
+  were entered. Finding the water's part of that rise is only tested.
+- A tank that transfers keep filling, as "The forecast" describes, doesn't run over before its forecast if it goes on
+  at that week's average measured rise. That rule makes no forecast later, and changes no other tank's. The rest of
+  choosing a rate is only tested.
 - What's saved begins with all the text that was in the book. It ends with the new entry's line, and can be read as a
   book.
 
-Only tested: reading the entries and refusing bad or repeated ones, the printed tables, naming the tank that's short,
-the warnings about output and dates, and saving through crashes, power cuts and runs at the same time. The report, with
-each well's barrels, is also compared with a simulated lease whose true production is known, and run on fifty years of
-entries. The forecast is compared with simulated tanks that fill steadily, and with weeks that have switches of tanks,
-idle wells and wrong amounts on transfers.
+Only tested: reading the entries and refusing other bad or repeated ones, the printed tables, naming the tank that's
+short, the warnings about output and dates, and saving through crashes, power cuts and runs at the same time. The
+report, with each well's barrels, is also compared with a simulated lease whose true production is known, and run on
+fifty years of entries. The forecast is compared with simulated tanks that fill steadily or by transfers, and with weeks
+that have switches of tanks, idle wells and wrong amounts on transfers.
 
 Checked on every run: measurements are in order of time, and in a total each interval opens with the stock that the
 one before closed with.

@@ -37,6 +37,13 @@ pub fn outlooks(lease: Book, last: Measurement, record: [Interval], now: Time) -
     }
   }
 
+  // Nor does one that transfers keep filling, if it goes on rising as measured over the last week.
+  claim every tank, found in result {
+    if rise_with_transfers(record, last, tank) is some(speed) {
+      found is :full_in(left) and (left <= 0 or lasts(lease, last, tank, speed, now, left, 0))
+    }
+  }
+
   shares = shares_of_flow(record)
   List.filled_by(
     lease.tanks.size,
@@ -60,6 +67,15 @@ fn tank_outlook(
     result is :full_in(left) and (left <= 0 or lasts(lease, last, tank, speed, now, left, 0))
   }
 
+  claim if rise_with_transfers(record, last, tank) is some(speed) {
+    result is :full_in(left) and (left <= 0 or lasts(lease, last, tank, speed, now, left, 0))
+  }
+
+  // Transfers never make the forecast later, and change it only for a tank that they keep filling.
+  spec otherwise = outlook(lease, last, tank, fill_rate(share, record, last, tank), now)
+  claim if otherwise is :full_in(latest) { result is :full_in(left) and left <= latest }
+  claim if rise_with_transfers(record, last, tank) is none { result == otherwise }
+
   flow = fill_rate(share, record, last, tank)
   by_flow = outlook(lease, last, tank, flow, now)
   measured = rate_with_transfers(record, last, tank) else return by_flow
@@ -75,6 +91,9 @@ fn sooner(one: Outlook, other: Outlook) -> Outlook {
 
 // How fast the tank rose in the last week, if it received transfers in more than one interval.
 fn rate_with_transfers(record: [Interval], last: Measurement, tank: Size) -> Rate? {
+  claim rise_with_transfers(record, last, tank)
+    == if result is some(rate) and rate.barrels > 1 { result } else { none }
+
   last_week = record.filter(each => last.at.minutes - each.end.minutes < week)
   if last_week.count(each => each.received_transfer[tank]) < 2 { return none }
   trend.rate(last_week, each => each.measured_rises[tank])

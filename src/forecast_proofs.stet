@@ -76,8 +76,19 @@ spec fn late_rise(record: [Interval], last: Measurement, tank: Int) -> Rate? {
   clear_rate(late.sum(each => rise_in(each, tank)), 20 * 60)
 }
 
+// The same for its measured rises in the intervals that end less than 7 days before the last
+// measurement, if it received a transfer in two or more of them.
+spec fn rise_with_transfers(record: [Interval], last: Measurement, tank: Int) -> Rate? {
+  recent = record.filter(each => last.at.minutes - each.end.minutes < 7 * 24 * 60)
+  if recent.count(each => each.received_transfer.get(tank) == true) < 2 { return none }
+  clear_rate(
+    recent.sum(each => each.measured_rises.get(tank)?.units else 0),
+    recent.sum(each => each.end.minutes - each.start.minutes),
+  )
+}
+
 spec fn clear_rate(rise: Int, minutes: Int) -> Rate? {
-  if 100 < rise <= Int.max_value() and minutes > 0 {
+  if 100 < rise <= Int.max_value() and 0 < minutes <= Int.max_value() {
     Rate { barrels: Barrels.units(rise), minutes }
   } else {
     none

@@ -89,6 +89,7 @@ fn Interval.new(book: Book, earlier: Measurement, later: Measurement) -> Interva
   claim result.start == earlier.at and result.end == later.at
   claim result.balance == balance_between(earlier, later, book.movements)
   claim has_each_wells_run(result, book.wells, later)
+  claim has_each_tanks_rise(result, earlier, later, book.movements)
   claim result.tank_gains.size == earlier.oil.size and every tank, gain in result.tank_gains {
     gain.units == balance.written_gain_of(
       earlier.oil,
@@ -133,6 +134,10 @@ pub fn intervals(book: Book) -> List<Interval> {
 
   // The runs, which decide the shares, have each well's own latest test and its own hours.
   claim every i, interval in result { has_each_wells_run(interval, book.wells, measured[i + 1]) }
+
+  claim every i, interval in result {
+    has_each_tanks_rise(interval, measured[i], measured[i + 1], book.movements)
+  }
 
   // No pickup between the first measurement and the last is left out, or counted twice.
   claim if measured.size > 0 {

@@ -1,4 +1,4 @@
-// Which interval a pickup counts in.
+// Which interval a pickup counts in, and what an interval shows of each tank's rise.
 part of ledger
 
 spec fn during(movements: [Movement], start: Time, end: Time) -> [Movement] {
@@ -43,4 +43,35 @@ pub proof fn late_ticket_corrects_its_interval(
       }
     }
   }
+}
+
+spec fn measured_rise_of(
+  earlier: Measurement,
+  later: Measurement,
+  movements: [Movement],
+  tank: Int,
+) -> Int {
+  if not 0 <= tank < min(earlier.readings.size, min(earlier.water.size, later.water.size)) {
+    return 0
+  }
+
+  if earlier.readings[tank] is none { return 0 }
+  oil = balance.gain_of(earlier.oil, later.oil, during(movements, earlier.at, later.at), tank)
+  max(oil + later.water[tank].units - earlier.water[tank].units, 0)
+}
+
+// Whether the interval has each tank's measured rise, and knows which tanks received transfers.
+spec fn has_each_tanks_rise(
+  interval: Interval,
+  earlier: Measurement,
+  later: Measurement,
+  movements: [Movement],
+) -> Bool {
+  (every tank, rise in interval.measured_rises {
+    rise.units == measured_rise_of(earlier, later, movements, tank)
+  })
+    and every tank, received in interval.received_transfer {
+      received == during(movements, earlier.at, later.at)
+        .any(each => each.kind is :transfer(to) and to == tank)
+    }
 }
