@@ -19,6 +19,13 @@
 9. A tank that transfers keep filling doesn't run over before its forecast, if it goes on rising as measured over the
    last week. Allowing for transfers never makes a forecast later, and has no part in the balance or the wells' shares.
 10. No single known loss or pickup is larger than its tank.
+11. In every row of a statement's wells, Opening plus Produced, less Picked up and Lost, is Closing, and nothing is
+    negative. The rows add up to the lease's own figures, with the measured stocks, and each month opens as the one
+    before closed.
+12. Every measured pickup and its dollars are in exactly one statement. There the tickets, buyers and wells add up to
+    the same barrels and cents.
+13. A sale never changes production, a loss, a well's barrels or a forecast.
+14. A sale is of a ticket in the book, which has no other sale, and its net is at most 105% of that ticket's barrels.
 
 ## Other rules that a user would notice
 
@@ -45,7 +52,7 @@ Entries
 - A well's hours can exceed the time since the last measurement by at most one.
 
 The record
-- An interval belongs to the date of the measurement that ends it.
+- Except in a statement, an interval belongs to the date of the measurement that ends it.
 - Both kinds of loss count, in separate columns: the known ones that the family enters, and the unexplained ones.
 - Whatever part of a known loss its interval wasn't short counts as production.
 - Tanks that transfers joined, directly or through other tanks, count as one for that interval, whatever amounts were
@@ -59,6 +66,16 @@ The record
   0 retires it.
 - A well with no test and no hours is idle, so the tested wells are credited with any oil that it made.
 - Production is "unshared" if a well was given hours with no test, or if no tested well pumped.
+
+Sales and statements
+- A sale has no date of its own, and counts in its pickup's month. It can be entered before that pickup is measured.
+- A load that was entered as two tickets takes two sales.
+- A sale's net is read as any other barrels are. Its net and its price may be 0.
+- Ticket numbers and buyers are shown and sorted in small letters, as text, so ticket 10 comes before ticket 9 if
+  they have the same time.
+- A statement's total of net barrels and of dollars is that of the settled tickets, and 0.00 if there are none. The
+  wells share those dollars by all of the month's pickups, settled or not.
+- Every well in the book has a row in every month, even before its first test.
 
 Warnings
 - A run lists the losses of the 30 days up to the last measurement, or those of a report's dates, and adds up the rest.
