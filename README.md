@@ -76,6 +76,20 @@ separately, with an `--at` in that interval. The program reminds you of this whe
 A loss that's larger than its tank is refused, as a pickup is. So is a book that already has one, until you correct the
 line that's named.
 
+## Sales
+
+When a buyer settles a ticket, enter its number, the buyer, the net barrels that were paid for, and the price in dollars
+a barrel, from 0 to 1000 with up to four decimals.
+
+    tankbook sale 4471 plains 158.27 71.35 --note "check 2210"
+
+That prints the dollars, to the nearest cent with halves up, for you to compare with the check.
+
+    Ticket 4471: gross 160.68, net 158.27, 11292.56 dollars.
+
+A sale is refused if its ticket isn't in the book or already has a sale, or if net is more than 5% above gross. A sale
+changes no barrels anywhere, since the book counts the gross barrels on the ticket.
+
 ## The forecast
 
 You don't write down which tank the wells flow into, so the forecast goes by the tanks' rises. **It can be late just

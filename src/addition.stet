@@ -1,9 +1,16 @@
 // Adds an entry to the book's text, if the book is still sound with it.
 import ./book { BadLine, Book }
-import ./entry { refusal }
+import ./entry { Entry, refusal }
 import ./units { Time }
 
-pub data Addition { text: Text, line: Text, line_number: Int, before: Book, after: Book }
+pub data Addition {
+  text: Text,
+  written: Entry,
+  line: Text,
+  line_number: Int,
+  before: Book,
+  after: Book,
+}
 
 // Fails with BadLine if the book was already wrong, and with Refusal if the entry is.
 pub fn add(text: Str, words: [Str], note: Str?, now: Time) -> Addition {
@@ -22,7 +29,8 @@ pub fn add(text: Str, words: [Str], note: Str?, now: Time) -> Addition {
   before = book.parse(text)
 
   // The words are read before they're joined, so none can hold a space, a # or a second line.
-  if entry.parse(words).time() is some(at) and at > now {
+  written = entry.parse(words)
+  if written.time() is some(at) and at > now {
     fail refusal("{at} is in the future, since it's now {now}")
   }
 
@@ -36,7 +44,7 @@ pub fn add(text: Str, words: [Str], note: Str?, now: Time) -> Addition {
     )
   }
 
-  Addition { text: longer, line, line_number, before, after }
+  Addition { text: longer, written, line, line_number, before, after }
 }
 
 fn comment(note: Str?) -> Text {

@@ -1,6 +1,7 @@
 // The whole book, with its entries checked against each other. They may be written in any order.
 import ./balance { Kind, Movement }
 import ./entry { Entry, Gauge, Refusal, refusal }
+import ./sales { Ticket }
 import ./tank_table { Reading, TankTable }
 import ./units { Minutes, Time, Volume, depth_text, hours_text }
 import ./wells { Well, WellTest }
@@ -21,6 +22,7 @@ pub data Book {
   wells: List<Well>,
   measurements: List<Measurement>,
   movements: List<Movement>,
+  tickets: List<Ticket>,  // for each pickup among the movements
 } where every i in 1..measurements.size { measurements[i - 1].at < measurements[i].at }
 
 pub fn Book.latest_time(self) -> Time? {
@@ -77,7 +79,7 @@ pub fn parse(text: Str) -> Book {
   wells = read_wells(lines)
   measurements = read_measurements(lines, tanks, wells)
   movements = read_movements(lines, tanks, measurements)
-  Book { tanks, wells, measurements, movements }
+  Book { tanks, wells, measurements, movements, tickets: read_tickets(lines) }
 }
 
 fn on_line<T>(number: Int, work: fn() -> T fails Refusal) -> T {
@@ -367,7 +369,7 @@ fn movement_in(written: Entry, tanks: [Tank]) -> Movement? {
       barrels,
       kind: :transfer(find_tank(tanks, to)),
     }
-    :tank(_, _) | :well(_) | :well_test(_, _, _) | :gauge(_) => none
+    :tank(_, _) | :well(_) | :well_test(_, _, _) | :gauge(_) | :sale(_, _) => none
   }
 }
 
@@ -398,4 +400,32 @@ fn check_is_measured(tank: Size, tanks: [Tank], measurements: [Measurement]) {
   if measurements.first_where(measurement => measurement.readings[tank] is none) is some(without) {
     fail refusal("tank {tanks[tank].name} wasn't measured at {without.at}")
   }
+}
+
+fn read_tickets(lines: [Line]) -> List<Ticket> {
+  var tickets = Map<Text, Ticket>()
+  for line in lines {
+    :ticket(at, number, _, gross) = line.entry else continue
+    tickets[number] = Ticket { number, at, gross, sale: none }
+  }
+
+  var sale_lines = Map<Text, Int>()
+  for line in lines {
+    :sale(number, sale) = line.entry else continue
+    on_line(line.number, () => {
+      edit ticket = tickets.get(number) else fail refusal("there's no ticket {number}")
+      if sale_lines.get(number) is some(first) {
+        fail refusal("ticket {number} already has a sale on line {first}")
+      }
+
+      if not sales.is_believable(sale.net, ticket.gross) {
+        fail refusal("net is more than 5% above gross")
+      }
+
+      ticket.sale = sale
+      sale_lines[number] = line.number
+    })
+  }
+
+  tickets.values()
 }

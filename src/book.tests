@@ -29,7 +29,7 @@ test "entries may come in any order, with comments and Windows line endings" {
 expect parse("").measurements.is_empty()
 
 test problem {
-  "\nsale 1"                                 => "5: 'sale' isn't a kind of entry"
+  "\nsold 1"                                 => "5: 'sold' isn't a kind of entry"
   "tank North 1ft=1"                         => "4: there's already a tank named north"
   "gauge 2027-01-02T07:00 east=1ft,0in"      => "4: there's no tank named east"
   "gauge 2027-01-02T07:00 north=10ft1in,0in" => "4: tank north's table ends at 10ft0in"
@@ -50,6 +50,25 @@ test "a pickup can't be entered twice" {
     == "5: ticket a17 is already on line 4"
   expect problem(ticket + "ticket 2027-01-01T08:00 A71 north 9")
     == "5: line 4 already has the same time, tank and barrels"
+}
+
+test "a sale goes to its own ticket, even one that's further down" {
+  added = """
+    sale A17 CHS 8.5 70
+    ticket 2027-01-01T08:00 a16 north 8
+    ticket 2027-01-01T09:00 a17 north 9
+    """
+  expect parse(opening + added).tickets.map(each => (each.number, each.gross, each.sale?.net))
+    == [("a16", 8, none), ("a17", 9, 8.5)]
+}
+
+test "a ticket has one sale at most, of little more than its barrels" {
+  ticket = "ticket 2027-01-01T08:00 A17 north 100\n"
+  expect problem(ticket + "sale a71 chs 99 70") == "5: there's no ticket a71"
+  expect problem(ticket + "sale a17 chs 99 70\nsale A17 plains 98 71")
+    == "6: ticket a17 already has a sale on line 5"
+  expect problem(ticket + "sale a17 chs 105 70") == "none"
+  expect problem(ticket + "sale a17 chs 105.01 70") == "5: net is more than 5% above gross"
 }
 
 test "a tank joins and leaves the measurements only when it has no oil" {

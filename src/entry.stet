@@ -1,6 +1,7 @@
 // One line of the book, read by itself. book.stet checks the lines against each other.
+import ./sales { Sale }
 import ./tank_table { Reading, Row, TankTable }
-import ./units { Depth, Minutes, Time, Volume }
+import ./units { Depth, Minutes, Price, Time, Volume }
 
 pub type Entry =
   | tank(name: Text, tank_table: TankTable)
@@ -8,6 +9,7 @@ pub type Entry =
   | well_test(at: Time, well: Text, per_day: Volume)
   | gauge(Gauge)
   | ticket(at: Time, number: Text, tank: Text, barrels: Volume)
+  | sale(number: Text, sale: Sale)
   | transfer(at: Time, from: Text, to: Text, barrels: Volume)
   | loss(at: Time, tank: Text, barrels: Volume)
 
@@ -21,7 +23,7 @@ pub fn refusal(take reason: Text) -> Refusal { Refusal { reason } }
 
 pub fn Entry.time(self) -> Time? {
   match self {
-    :tank(_, _) | :well(_) => none
+    :tank(_, _) | :well(_) | :sale(_, _) => none
     :gauge(visit) => visit.at
     :well_test(at, _, _) | :ticket(at, _, _, _) | :transfer(at, _, _, _) | :loss(at, _, _) => at
   }
@@ -33,6 +35,7 @@ table usage(kind: Str) -> Str? {
   "test"     => "test TIME WELL BARRELS"
   "gauge"    => "gauge TIME TANK=DEPTH,WATER... [hours WELL=HOURS...]"
   "ticket"   => "ticket TIME NUMBER TANK BARRELS"
+  "sale"     => "sale NUMBER BUYER NET PRICE"
   "transfer" => "transfer TIME FROM TO BARRELS"
   "loss"     => "loss TIME TANK BARRELS"
   else       => none
@@ -48,6 +51,8 @@ pub fn parse(words: [Str]) -> Entry {
     ["gauge", at, first, ..] if first != "hours" => :gauge(gauge(time(at), words[2..]))
     ["ticket", at, number, tank, amount] =>
       :ticket(time(at), name(number), name(tank), barrels(amount))
+    ["sale", number, buyer, net, per_barrel] =>
+      :sale(name(number), Sale { buyer: name(buyer), net: barrels(net), price: price(per_barrel) })
     ["transfer", at, from, to, amount] => :transfer(time(at), name(from), name(to), barrels(amount))
     ["loss", at, tank, amount] => :loss(time(at), name(tank), barrels(amount))
     else => {
@@ -124,4 +129,9 @@ fn depth(word: Str) -> Depth {
 
 fn barrels(word: Str) -> Volume {
   units.parse_volume(word) else fail refusal("'{word}' isn't a number of barrels, such as 160.25")
+}
+
+fn price(word: Str) -> Price {
+  units.parse_price(word)
+    else fail refusal("'{word}' isn't a price from 0 to 1000, such as 70.25 or 69.1275")
 }

@@ -17,6 +17,8 @@ test "each kind of entry is read" {
     and visit.readings.get("north") == Reading { depth: 63_250, water_depth: 4000 }
   expect read_line("ticket 1970-01-01T12:00 A17 north 160.25")
     == :ticket(noon, "a17", "north", 160.25)
+  expect read_line("sale A17 CHS 158.5 69.1275")
+    == :sale("a17", Sale { buyer: "chs", net: 158.5, price: 69.1275 })
   expect read_line("transfer 1970-01-01T12:00 north south 40")
     == :transfer(noon, "north", "south", 40)
   expect read_line("loss 1970-01-01T12:00 north 2.5") == :loss(noon, "north", 2.5)
@@ -35,7 +37,11 @@ test "wells, their tests and their hours are read" {
 }
 
 test reason {
-  "sale 1"                                     => "'sale' isn't a kind of entry"
+  "sold 1"                                     => "'sold' isn't a kind of entry"
+  "sale 1"                                     => "expected sale NUMBER BUYER NET PRICE"
+  "sale 1 a&b 9 70"                            => "'a&b' isn't a name, which has only letters, digits, - and _"
+  "sale 1 chs 9.005 70"                        => "'9.005' isn't a number of barrels, such as 160.25"
+  "sale 1 chs 9 1001"                          => "'1001' isn't a price from 0 to 1000, such as 70.25 or 69.1275"
   "tank north"                                 => "expected tank NAME DEPTH=BARRELS..."
   "tank no.1 15ft=210"                         => "'no.1' isn't a name, which has only letters, digits, - and _"
   "tank north 15ft"                            => "'15ft' isn't a row of a table, such as 15ft=210"

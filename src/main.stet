@@ -26,6 +26,7 @@ type Command =
   | well_test(well: Text, barrels: Text, Dated)  // enter what a well makes in 24 hours of pumping
   | gauge(readings: Words, Visit)  // enter each tank's depth and water, as in: north=5ft3-1/4in,4in
   | ticket(number: Text, tank: Text, barrels: Text, Pickup)  // enter a buyer's pickup ticket
+  | sale(number: Text, buyer: Text, net: Text, price: Text, Note)  // enter what a buyer paid
   | transfer(from: Text, to: Text, barrels: Text, Dated)  // enter oil that was moved between tanks
   | loss(tank: Text, barrels: Text, Dated)  // enter a known loss, such as a spill
 
@@ -94,20 +95,35 @@ fn run(path: Path, command: Command, now: Time) -> Text {
     }
     :ticket(number, tank, barrels, options) =>
       enter(path, ["ticket", options.at, number, tank, barrels], options.note, now)
+    :sale(number, buyer, net, price, options) =>
+      enter(path, ["sale", number, buyer, net, price], options.note, now)
     :transfer(from, to, barrels, options) =>
       enter(path, ["transfer", options.at else "{now}", from, to, barrels], options.note, now)
     :loss(tank, barrels, options) =>
-      enter(path, ["loss", options.at else "{now}", tank, barrels], options.note, now, loss_advice)
+      enter(path, ["loss", options.at else "{now}", tank, barrels], options.note, now)
   }
 }
 
-fn enter(path: Path, words: List<Text>, note: Str?, now: Time, advice: Str = "") -> Text {
+fn enter(path: Path, words: List<Text>, note: Str?, now: Time) -> Text {
   added = save_entry(path, words.map(word => word[..]), note, now)
   record = ledger.intervals(added.after)
   "Saved as line {added.line_number}: {added.line}\n"
-    + advice
+    + remark(added)
     + report.changes(ledger.intervals(added.before), record)
     + "\n{status.text(added.after, record, now)}"
+}
+
+// What's said about the entry itself, once it's saved.
+fn remark(added: Addition) -> Text {
+  match added.written {
+    :loss(_, _, _) => loss_advice
+    :sale(number, sale) => {
+      ticket = added.after.tickets.first_where(each => each.number == number)
+        else panic("a sale that was saved has a ticket")
+      "Ticket {number}: gross {ticket.gross}, net {sale.net}, {sale.dollars()} dollars.\n"
+    }
+    else => ""
+  }
 }
 
 claim never uses files except [files.read, save_entry]

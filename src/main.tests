@@ -138,6 +138,7 @@ table Concurrent | arguments: Str {
   report         | "report"
   gauge          | "gauge north=1ft2in,4in south=5ft,2.5in --at 2027-03-01T07:00"
   ticket         | "ticket 4480 south 20 --at 2027-02-28T11:00"
+  sale           | "sale 4471 plains 59.5 70"
 }
 
 test "two commands at once act as if one ran after the other" with scenarios {
@@ -431,5 +432,84 @@ test "a long leak that's entered as advised leaves production right" with scenar
     expect output("report")
       .contains("Total              150.00     30.00       0.00        9.00         0.00   171.00")
     expect not output("transfer a b 1 --note loss").contains(loss_advice)
+  })
+}
+
+// Two months and a day of pickups, some of them settled. The clock has no part in its status.
+const sold = """
+  tank north 15ft=180
+  tank big 15ft=18000
+  well smith
+  well jones
+  test 2999-01-01T06:00 smith 3
+  test 2999-01-01T06:00 jones 2
+  gauge 2999-01-01T07:00 north=100in,0in big=0in,0in
+  ticket 2999-01-10T14:00 4471 north 90
+  gauge 2999-01-16T07:00 north=10in,0in big=0.75in,0in
+  ticket 2999-01-31T14:00 4480 big 100
+  gauge 2999-02-01T07:00 north=10in,0in big=0.55in,0in
+  ticket 2999-02-20T09:00 B7 big 60
+  ticket 2999-02-20T09:00 a9 north 8
+  loss 2999-02-21T09:00 big 1.5
+  gauge 2999-03-01T07:00 north=1in,0in big=1.335in,0in
+  ticket 2999-03-01T12:00 4502 big 120
+  sale 4471 Plains 88.65 71.35
+  sale b7 plains 63 69.1275
+  sale a9 chs 7.9 70.05
+
+  """
+
+const sold_status = """
+
+  An entry is dated 2999-03-01T12:00, which is in the future. Don't rely on these figures until it or the clock is corrected.
+
+  Measured 2999-03-01T07:00
+  Tank   Depth          Oil  Water      Room  Full
+  north  0ft1in        1.00   0.00    179.00  not filling
+  big    0ft1.335in  133.50   0.00  17866.50  in over a year
+
+  Unexplained losses, 1.00 barrels in all:
+    2999-02-01T07:00 to 2999-03-01T07:00: north is 1.00 short.
+  No sign of falling output.
+
+  """
+
+test "a sale is saved, and shows its dollars" with scenarios {
+  with_book(sold, () => {
+    expect output("sale 4480 CHS 98.5 70.25")
+      == "Saved as line 20: sale 4480 CHS 98.5 70.25\n"
+        + "Ticket 4480: gross 100.00, net 98.50, 6919.63 dollars.\n"
+        + sold_status
+    _ = output("sale 4502 chs 126 0 --note disputed")
+    expect read_file("tankbook.txt")
+      == sold + "sale 4480 CHS 98.5 70.25\nsale 4502 chs 126 0  # disputed\n"
+  })
+}
+
+test "a sale that's refused changes nothing" with scenarios {
+  (arguments, reason) = each(
+    ("4502 plains 126.01 70", "net is more than 5% above gross"),
+    ("4503 plains 120 70", "there's no ticket 4503"),
+    ("B7 plains 60 70", "ticket b7 already has a sale on line 18"),
+    ("4502 plains -1 70", "'-1' isn't a number of barrels, such as 160.25"),
+    ("4502 plains 120 7025", "'7025' isn't a price from 0 to 1000, such as 70.25 or 69.1275"),
+  )
+  with_book(sold, () => {
+    expect run_command("sale {arguments}") == failure(1, "not saved: {reason}")
+    expect read_file("tankbook.txt") == sold
+  })
+}
+
+test "a book with two sales of a ticket gives no figures" with scenarios {
+  sold_twice = """
+    tank a 15ft=180
+    gauge 2026-01-04T07:00 a=100in,0in
+    ticket 2026-01-04T10:00 a17 a 50
+    sale a17 chs 49 70
+    sale A17 plains 49 71
+    """
+  with_book(sold_twice, () => {
+    expect run_command("status")
+      == failure(2, "line 5 of the book: ticket a17 already has a sale on line 4")
   })
 }

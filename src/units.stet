@@ -8,6 +8,11 @@ pub type Barrels = Decimal(2)
 // Barrels as someone entered them.
 pub type Volume = Barrels where 0 <= it <= 1_000_000
 
+pub type Dollars = Decimal(2)
+
+pub type DollarsPerBarrel = Decimal(4)
+pub type Price = DollarsPerBarrel where 0 <= it <= 1000
+
 // In thousandths of an inch, which holds the eighths on a gauge tape exactly.
 pub type Depth = Int where 0 <= it <= 1000 * foot
 
@@ -34,6 +39,10 @@ pub fn parse_fixed(text: Str, places: Int) -> Int? {
 }
 
 pub fn parse_volume(text: Str) -> Volume? { Volume.of(Barrels.units(try parse_fixed(text, 2))) }
+
+pub fn parse_price(text: Str) -> Price? {
+  Price.of(DollarsPerBarrel.units(try parse_fixed(text, 4)))
+}
 
 // Reads hours such as 12 or 7.5, to the nearest minute.
 pub fn parse_hours(text: Str) -> Minutes? {

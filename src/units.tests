@@ -34,6 +34,16 @@ test parse_volume {
   "99999999999999999999" => none
 }
 
+test parse_price {
+  "0"         => 0
+  "69.1275"   => 69.1275
+  "1000"      => 1000
+  "1000.0001" => none
+  "69.12755"  => none
+  "-1"        => none
+  "$70"       => none
+}
+
 expect depth_text(63_250) == "5ft3.25in"
 expect depth_text(130_000) == "10ft10in"
 
