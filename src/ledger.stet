@@ -28,6 +28,19 @@ pub fn Interval.minutes(self) -> Int { @end.minutes - @start.minutes }
 // If so, tank_gains are only as good as the amount written.
 pub fn Interval.has_transfer(self) -> Bool { @received_transfer.has(true) }
 
+// Each well's share, and then what's unshared.
+pub fn Interval.production_by_well(self) -> List<Barrels> {
+  claim result.size == @runs.size + 1 and result.sum() == @balance.production
+  claim every well in 0..@runs.size {
+    result[well] == if @shares is some(shares) { shares[well] } else { 0 }
+  }
+
+  match @shares {
+    some(shares) => shares + [Barrels(0)]
+    none => List.filled(@runs.size, Barrels(0)) + [@balance.production]
+  }
+}
+
 // The intervals that end on these dates. Either end may be open.
 pub data Period { from: Date?, to: Date? }
 
@@ -177,4 +190,14 @@ pub fn total(record: [Interval]) -> Balance? {
   var sum = (try record.first()).balance
   for i in 1..record.size { sum = sum.followed_by(record[i].balance) }
   sum
+}
+
+// The sum of each well's shares over a run of intervals, and then of what's unshared.
+pub fn total_by_well(record: [Interval], well_count: Size) -> List<Barrels> {
+  var totals = List.filled(well_count + 1, Barrels(0))
+  for interval in record {
+    for row, amount in interval.production_by_well() { totals[row] += amount }
+  }
+
+  totals
 }

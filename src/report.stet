@@ -2,7 +2,7 @@
 import unicode { Align }
 import ./balance { Balance }
 import ./ledger { Interval, Period }
-import ./units { Barrels, hours_text }
+import ./units { hours_text }
 import ./wells { Well }
 
 pub fn text(record: [Interval], lease_wells: [Well], period: Period) -> Text {
@@ -63,13 +63,12 @@ fn well_table(record: [Interval], lease_wells: [Well]) -> Text {
   var rows: List<List<Text>> = [
     labeled("Measured", lease_wells.map(well => well.name) + ["Unshared"]),
   ]
-  var totals = List.filled(lease_wells.size + 1, Barrels(0))
   for interval in record {
-    amounts = well_columns(interval)
-    for column, amount in amounts { totals[column] += amount }
+    amounts = interval.production_by_well()
     rows.push(labeled("{interval.end}", amounts.map(amount => "{amount}")))
   }
 
+  totals = ledger.total_by_well(record, lease_wells.size)
   rows.push(labeled("Total", totals.map(amount => "{amount}")))
   hours = List.filled_by(
     lease_wells.size,
@@ -77,19 +76,6 @@ fn well_table(record: [Interval], lease_wells: [Well]) -> Text {
   )
   rows.push(labeled("Hours pumped", hours))
   number_table(rows)
-}
-
-// Each well's share, and then what's unshared.
-fn well_columns(interval: Interval) -> List<Barrels> {
-  claim result.size == interval.runs.size + 1 and result.sum() == interval.balance.production
-  claim every well in 0..interval.runs.size {
-    result[well] == if interval.shares is some(shares) { shares[well] } else { 0 }
-  }
-
-  match interval.shares {
-    some(shares) => shares + [Barrels(0)]
-    none => List.filled(interval.runs.size, Barrels(0)) + [interval.balance.production]
-  }
 }
 
 fn labeled(label: Str, cells: [Text]) -> List<Text> {

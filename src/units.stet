@@ -97,6 +97,8 @@ pub fn Time.date(self) -> time.Date {
   time.Date.from_day_number(@minutes.floor_div(minutes_per_day))
 }
 
+pub fn Time.month(self) -> time.YearMonth { @date().year_month() }
+
 Time is Ordered
 
 Time is Shown {
