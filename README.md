@@ -90,6 +90,46 @@ That prints the dollars, to the nearest cent with halves up, for you to compare 
 A sale is refused if its ticket isn't in the book or already has a sale, or if net is more than 5% above gross. A sale
 changes no barrels anywhere, since the book counts the gross barrels on the ticket.
 
+## The monthly statement
+
+`tankbook statement 2027-01` prints this, and then the usual status.
+
+    Statement for 2027-01: 2027-01-04T07:00 to 2027-01-07T07:00
+    Unfinished: tickets since the last measurement aren't counted.
+
+    Ticket  Picked up         Buyer    Gross     Net    Price   Dollars
+    4471    2027-01-05T14:30  plains  160.68  158.27  71.3500  11292.56
+
+    Buyer   Tickets   Gross     Net   Dollars
+    plains        1  160.68  158.27  11292.56
+    Total         1  160.68  158.27  11292.56
+
+    Well      Opening  Produced  Picked up  Lost  Closing   Dollars
+    smith        0.00     18.01       8.23  0.02     9.76    578.40
+    jones        0.00     12.01       5.49  0.02     6.50    385.84
+    creek        0.00      6.03       2.75  0.01     3.27    193.27
+    Unshared   315.76      0.00     144.21  0.45   171.10  10135.05
+    Total      315.76     36.05     160.68  0.50   190.63  11292.56
+
+**Measure on the morning of the first of each month,** which is when buyers start counting. A statement covers the
+intervals that *begin* in its month, and the pickups in them, while a report covers those that *end* on its dates. So
+the interval from January 31 to February 1 is in January's statement, but in a report of February. If you don't measure
+until February 3, a pickup on February 2 is in January's statement, though the buyer counts it in February. A month is
+"Unfinished" while the last measurement is in it.
+
+A ticket with no sale has dashes, and is counted as "Unsettled". The table of wells is in gross barrels:
+
+- Opening is the row's last Closing. The stock at the book's first measurement is all Unshared.
+- Produced is the sum of the row's shares, as the report gives them.
+- The month's pickups are split in proportion to Opening plus Produced, so a well that's shut in still earns from its
+  oil in the tanks.
+- Lost, which is both kinds of loss, is then split in proportion to what each row has left. The rest is Closing.
+- The month's dollars are split in proportion to Picked up.
+
+Each split rounds down to hundredths, and gives those left over, one each, to the largest remainders, with the earlier
+row first on a tie. Statements are worked out afresh each time. So a late sale corrects its pickup's month, and a late
+ticket or test corrects the stocks that are carried on to later months too.
+
 ## The forecast
 
 You don't write down which tank the wells flow into, so the forecast goes by the tanks' rises. **It can be late just

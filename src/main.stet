@@ -2,13 +2,14 @@
 import cli
 import io
 import system
-import time { Date }
+import time { Date, YearMonth }
 import zone
 import ./addition { Addition }
 import ./book { BadLine }
 import ./entry { Refusal }
 import ./ledger { Period }
 import ./report
+import ./statement_text
 import ./status
 import ./units { Time }
 
@@ -21,6 +22,7 @@ data Options {
 type Command =
   | status  // print what needs attention, which every other command does too
   | report(ReportOptions)  // print the production record
+  | statement(month: YearMonth)  // print a month's sales and each well's earnings, as in: 2027-01
   | tank(name: Text, rows: Words, Note)  // add a tank and its table, as in: north 1ft=14 15ft=210
   | well(name: Text, Note)  // add a well
   | well_test(well: Text, barrels: Text, Dated)  // enter what a well makes in 24 hours of pumping
@@ -84,6 +86,11 @@ fn run(path: Path, command: Command, now: Time) -> Text {
       record = ledger.intervals(lease)
       period = Period { from: dates.from, to: dates.to }
       "{report.text(record, lease.wells, period)}\n{status.text(lease, record, now, period)}"
+    }
+    :statement(month) => {
+      lease = book.parse(io.read_text(path))
+      record = ledger.intervals(lease)
+      "{statement_text.text(lease, record, month)}\n{status.text(lease, record, now)}"
     }
     :tank(name, rows, options) => enter(path, ["tank", name] + rows, options.note, now)
     :well(name, options) => enter(path, ["well", name], options.note, now)

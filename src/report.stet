@@ -78,14 +78,14 @@ fn well_table(record: [Interval], lease_wells: [Well]) -> Text {
   number_table(rows)
 }
 
-fn labeled(label: Str, cells: [Text]) -> List<Text> {
+pub fn labeled(label: Str, cells: [Text]) -> List<Text> {
   var row: List<Text> = [label]
   row.extend(cells)
   row
 }
 
 // The first column has labels, and the others have numbers.
-fn number_table(rows: [List<Text>]) -> Text {
+pub fn number_table(rows: [List<Text>]) -> Text {
   unicode.format_table(rows, List.filled_by(rows[0].size, column => if column == 0 {
     Align.left
   } else {
