@@ -23,6 +23,7 @@ for day in range(DAYS + 1):
     if south > 640:
         tickets += 1
         lines.append(f"ticket {date}T14:00 {tickets} south 162.40")
+        lines.append(f"sale {tickets} buyer{tickets % 3} 160 70")
         south -= 560
 
 with open("tankbook.txt", "w") as book:
@@ -39,3 +40,11 @@ assert wells[1:] == [f"{DAYS * 7:.2f}", f"{DAYS * 4.6:.2f}", "0.00", "0.00"], we
 
 late = run("ticket", "late", "south", "1", "--at", "1990-06-01T15:00")
 assert "Corrected 1990-06-01T07:00 to 1990-06-02T07:00: produced 12.60 (was 11.60)" in late, late
+
+assert "gross 1.00, net 1.00, 70.00 dollars" in run("sale", "late", "buyer0", "1", "70")
+
+# The last month opens with what 600 months carried on, and closes with the measured stock.
+statement = run("statement", f"{date:%Y-%m}")
+bought, stock = [line.split() for line in statement.splitlines() if line.startswith("Total")]
+assert stock[5] == f"{(north - 16 + south - 8) * 0.29:.2f}", statement
+assert stock[3] == bought[2] and stock[6] == bought[4] == f"{int(bought[1]) * 11200}.00", statement
