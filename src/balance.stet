@@ -19,6 +19,7 @@ pub type Balance {
 }
   claim @opening + @production - @picked_up - @known_loss - @unexplained_loss == @closing
   claim @production >= 0 and @unexplained_loss >= 0
+  claim @opening >= 0 and @picked_up >= 0 and @known_loss >= 0 and @closing >= 0
 
 // What the movement took off the lease from this tank. A transfer takes nothing off the lease.
 spec fn Movement.removed_from(self, tank: Int) -> Int {

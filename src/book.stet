@@ -1,6 +1,7 @@
 // The whole book, with its entries checked against each other. They may be written in any order.
 import ./balance { Kind, Movement }
 import ./entry { Entry, Gauge, Refusal, refusal }
+import ./ledger
 import ./sales { Ticket }
 import ./tank_table { Reading, TankTable }
 import ./units { Minutes, Time, Volume, depth_text, hours_text }
@@ -28,6 +29,14 @@ pub data Book {
 pub fn Book.latest_time(self) -> Time? {
   tested = @wells.flat_map(well => well.tests.map(each => each.at))
   (@measurements.map(each => each.at) + @movements.map(each => each.at) + tested).max()
+}
+
+// Whether the tickets have just the pickups' barrels over any span of time, and no sale is for much
+// more than its ticket.
+pub spec fn Book.has_sound_tickets(self) -> Bool {
+  (every ticket in @tickets { ticket.is_within_gross() }) and every start: Time, end: Time {
+    sales.gross_between(@tickets, start, end) == ledger.pickups_between(@movements, start, end)
+  }
 }
 
 pub data BadLine { number: Int, reason: Text }
@@ -74,12 +83,25 @@ pub fn parse(text: Str) -> Book {
     every movement in result.movements { fits_its_tank(movement, result.tanks) }
   }
 
+  claim if succeeds and read_lines(text) returns lines {
+    has_each_ticket(result.tickets, lines) and has_own_sales(result.tickets, lines)
+  }
+
+  claim if succeeds { result.has_sound_tickets() }
+
   lines = read_lines(text)
   tanks = read_tanks(lines)
   wells = read_wells(lines)
   measurements = read_measurements(lines, tanks, wells)
   movements = read_movements(lines, tanks, measurements)
-  Book { tanks, wells, measurements, movements, tickets: read_tickets(lines) }
+  tickets = read_tickets(lines)
+  prove every start: Time, end: Time {
+    sales.gross_between(tickets, start, end) == ledger.pickups_between(movements, start, end)
+  } by {
+    tickets_are_the_pickups(lines, tanks, start, end)
+  }
+
+  Book { tanks, wells, measurements, movements, tickets }
 }
 
 fn on_line<T>(number: Int, work: fn() -> T fails Refusal) -> T {
@@ -304,6 +326,10 @@ fn read_movements(lines: [Line], tanks: [Tank], measurements: [Measurement]) -> 
   // No ticket, transfer or loss is dropped, and none is counted twice.
   claim if succeeds { result == movements_of(lines, tanks) }
   claim if succeeds {
+    every line in lines { movement_in(line.entry, tanks) returns _ }
+  }
+
+  claim if succeeds {
     every movement in result { fits_its_tank(movement, tanks) }
   }
 
@@ -402,30 +428,95 @@ fn check_is_measured(tank: Size, tanks: [Tank], measurements: [Measurement]) {
   }
 }
 
+// Whether there's a ticket for each ticket's line, with its number, time and barrels.
+spec fn has_each_ticket(tickets: [Ticket], lines: [Line]) -> Bool {
+  tickets.map(ticket => Ticket { ..ticket, sale: none })
+    == lines.filter_map(line => ticket_of(line.entry))
+}
+
+spec fn ticket_of(written: Entry) -> Ticket? {
+  :ticket(at, number, _, gross) = written else return none
+  Ticket { number, at, gross, sale: none }
+}
+
+// Whether each sale is on the ticket that it names, and no ticket has any other.
+spec fn has_own_sales(tickets: [Ticket], lines: [Line]) -> Bool {
+  (every line in lines {
+    if line.entry is :sale(number, sale) {
+      any ticket in tickets { ticket.number == number and ticket.sale == sale }
+    }
+  })
+    and every ticket in tickets {
+      if ticket.sale is some(sale) {
+        any line in lines { line.entry == :sale(ticket.number, sale) }
+      }
+    }
+}
+
 fn read_tickets(lines: [Line]) -> List<Ticket> {
-  var tickets = Map<Text, Ticket>()
-  for line in lines {
-    :ticket(at, number, _, gross) = line.entry else continue
-    tickets[number] = Ticket { number, at, gross, sale: none }
+  claim if succeeds {
+    has_each_ticket(result, lines) and has_own_sales(result, lines)
   }
 
-  var sale_lines = Map<Text, Int>()
-  for line in lines {
+  claim if succeeds {
+    every ticket in result { ticket.is_within_gross() }
+  }
+
+  // So no ticket has two sales in the book.
+  claim if succeeds {
+    result.count(ticket => ticket.sale is not none)
+      == lines.count(line => line.entry is :sale(_, _))
+  }
+
+  var tickets = List<Ticket>(), positions = Map<Text, Size>()
+  for done, line in lines {
+    invariant tickets == lines[..done].filter_map(each => ticket_of(each.entry))
+    invariant every number, position in positions { tickets.get(position)?.number == number }
+
+    :ticket(at, number, _, gross) = line.entry else continue
+    positions[number] = tickets.size
+    tickets.push(Ticket { number, at, gross, sale: none })
+  }
+
+  var sale_lines = List<Int?>.filled(tickets.size, none)
+  for done, line in lines {
+    invariant has_each_ticket(tickets, lines) and has_own_sales(tickets, lines[..done])
+    invariant sale_lines.size == tickets.size
+      and every at, ticket in tickets { (ticket.sale is none) == (sale_lines[at] is none) }
+    invariant tickets.count(ticket => ticket.sale is not none)
+      == lines[..done].count(each => each.entry is :sale(_, _))
+
     :sale(number, sale) = line.entry else continue
     on_line(line.number, () => {
-      edit ticket = tickets.get(number) else fail refusal("there's no ticket {number}")
-      if sale_lines.get(number) is some(first) {
+      position = positions.get(number) else fail refusal("there's no ticket {number}")
+      if sale_lines[position] is some(first) {
         fail refusal("ticket {number} already has a sale on line {first}")
       }
 
-      if not sales.is_believable(sale.net, ticket.gross) {
+      if not sales.is_believable(sale.net, tickets[position].gross) {
         fail refusal("net is more than 5% above gross")
       }
 
-      ticket.sale = sale
-      sale_lines[number] = line.number
+      tickets[position].sale = sale
+      sale_lines[position] = line.number
     })
   }
 
-  tickets.values()
+  tickets
+}
+
+proof fn tickets_are_the_pickups(lines: [Line], tanks: [Tank], start: Time, end: Time) {
+  require every line in lines { movement_in(line.entry, tanks) returns _ }
+  claim sales.gross_between(lines.filter_map(line => ticket_of(line.entry)), start, end)
+    == ledger.pickups_between(movements_of(lines, tanks), start, end)
+
+  if lines.size > 0 {
+    last = lines.size - 1
+    tickets_are_the_pickups(lines[..last], tanks, start, end)
+    prove lines == lines[..last] + [lines[last]]
+    prove movements_of(lines, tanks)
+      == movements_of(lines[..last], tanks) + movements_of([lines[last]], tanks)
+    prove sales.gross_between([lines[last]].filter_map(line => ticket_of(line.entry)), start, end)
+      == ledger.pickups_between(movements_of([lines[last]], tanks), start, end)
+  }
 }

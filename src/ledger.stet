@@ -35,6 +35,8 @@ pub fn Interval.production_by_well(self) -> List<Barrels> {
     result[well] == if @shares is some(shares) { shares[well] } else { 0 }
   }
 
+  claim every row, amount in result { amount >= 0 and amount.units == @share_of(row) }
+
   match @shares {
     some(shares) => shares + [Barrels(0)]
     none => List.filled(@runs.size, Barrels(0)) + [@balance.production]
@@ -101,6 +103,7 @@ spec fn has_each_wells_run(interval: Interval, lease_wells: [Well], later: Measu
 fn Interval.new(book: Book, earlier: Measurement, later: Measurement) -> Interval {
   claim result.start == earlier.at and result.end == later.at
   claim result.balance == balance_between(earlier, later, book.movements)
+  claim has_measured_oil(result, earlier, later, book.movements)
   claim has_each_wells_run(result, book.wells, later)
   claim has_each_tanks_rise(result, earlier, later, book.movements)
   claim result.tank_gains.size == earlier.oil.size and every tank, gain in result.tank_gains {
@@ -152,6 +155,12 @@ pub fn intervals(book: Book) -> List<Interval> {
     has_each_tanks_rise(interval, measured[i], measured[i + 1], book.movements)
   }
 
+  claim every i, interval in result {
+    has_measured_oil(interval, measured[i], measured[i + 1], book.movements)
+  }
+
+  claim is_record_of(result, book)
+
   // No pickup between the first measurement and the last is left out, or counted twice.
   claim if measured.size > 0 {
     result.sum(interval => interval.balance.picked_up.units)
@@ -179,13 +188,7 @@ pub fn intervals(book: Book) -> List<Interval> {
 // The balance over a run of intervals, or none if there are none.
 pub fn total(record: [Interval]) -> Balance? {
   claim (result is none) == record.is_empty()
-  claim if result is some(all) {
-    all.opening == record[0].balance.opening
-      and all.closing == record[record.size - 1].balance.closing
-      and all.production == record.sum(interval => interval.balance.production)
-      and all.picked_up == record.sum(interval => interval.balance.picked_up)
-      and all.known_loss == record.sum(interval => interval.balance.known_loss)
-  }
+  claim if result is some(all) { is_total_of(all, record) }
 
   var sum = (try record.first()).balance
   for i in 1..record.size { sum = sum.followed_by(record[i].balance) }
@@ -194,8 +197,21 @@ pub fn total(record: [Interval]) -> Balance? {
 
 // The sum of each well's shares over a run of intervals, and then of what's unshared.
 pub fn total_by_well(record: [Interval], well_count: Size) -> List<Barrels> {
+  require record.all(interval => interval.runs.size == well_count)
+  claim result.size == well_count + 1
+  claim result.sum() == record.sum(interval => interval.balance.production)
+  claim every row, amount in result {
+    amount >= 0 and amount.units == record.sum(interval => interval.share_of(row))
+  }
+
   var totals = List.filled(well_count + 1, Barrels(0))
-  for interval in record {
+  for done, interval in record {
+    invariant totals.size == well_count + 1
+      and totals.sum() == record[..done].sum(each => each.balance.production)
+    invariant every row, amount in totals {
+      amount >= 0 and amount.units == record[..done].sum(each => each.share_of(row))
+    }
+
     for row, amount in interval.production_by_well() { totals[row] += amount }
   }
 

@@ -6,7 +6,7 @@ spec fn during(movements: [Movement], start: Time, end: Time) -> [Movement] {
 }
 
 // In hundredths of a barrel.
-spec fn pickups_between(movements: [Movement], start: Time, end: Time) -> Int {
+pub spec fn pickups_between(movements: [Movement], start: Time, end: Time) -> Int {
   movements.sum(each => if each.kind == :pickup and start.minutes < each.at.minutes <= end.minutes {
     each.barrels.units
   } else {
@@ -74,4 +74,69 @@ spec fn has_each_tanks_rise(
       received == during(movements, earlier.at, later.at)
         .any(each => each.kind is :transfer(to) and to == tank)
     }
+}
+
+// A well's share in hundredths of a barrel, or in the row after the wells, what's unshared.
+pub spec fn Interval.share_of(self, row: Int) -> Int {
+  match @shares {
+    some(shares) => (shares.get(row) else 0).units
+    none => if row == @runs.size { @balance.production.units } else { 0 }
+  }
+}
+
+spec fn has_measured_oil(
+  interval: Interval,
+  earlier: Measurement,
+  later: Measurement,
+  movements: [Movement],
+) -> Bool {
+  interval.balance.opening == earlier.oil.sum()
+    and interval.balance.closing == later.oil.sum()
+    and interval.balance.picked_up.units == pickups_between(movements, earlier.at, later.at)
+}
+
+// Whether each interval begins where the one before ended.
+pub spec fn is_unbroken(record: [Interval]) -> Bool {
+  (every interval in record { interval.start.minutes < interval.end.minutes })
+    and every i in 1..record.size {
+      record[i - 1].end == record[i].start
+        and record[i - 1].balance.closing == record[i].balance.opening
+    }
+}
+
+pub spec fn is_record_of(record: [Interval], book: Book) -> Bool {
+  is_unbroken(record) and every interval in record {
+    interval.runs.size == book.wells.size
+      and interval.balance.picked_up.units
+        == pickups_between(book.movements, interval.start, interval.end)
+  }
+}
+
+pub spec fn is_total_of(all: Balance, run: [Interval]) -> Bool {
+  run.size > 0
+    and all.opening == run[0].balance.opening
+    and all.closing == run[run.size - 1].balance.closing
+    and all.production == run.sum(interval => interval.balance.production)
+    and all.picked_up == run.sum(interval => interval.balance.picked_up)
+    and all.known_loss == run.sum(interval => interval.balance.known_loss)
+}
+
+pub proof fn run_goes_forward(run: [Interval]) {
+  require run.size > 0, is_unbroken(run)
+  claim run[0].start.minutes < run[run.size - 1].end.minutes
+
+  if run.size > 1 { run_goes_forward(run[..run.size - 1]) }
+}
+
+pub proof fn run_has_its_pickups(run: [Interval], book: Book) {
+  require run.size > 0, is_record_of(run, book)
+  claim run.sum(interval => interval.balance.picked_up.units)
+    == pickups_between(book.movements, run[0].start, run[run.size - 1].end)
+
+  last = run.size - 1
+  if last > 0 {
+    run_has_its_pickups(run[..last], book)
+    run_goes_forward(run[..last])
+    pickups_add_up(book.movements, run[0].start, run[last].start, run[last].end)
+  }
 }

@@ -11,21 +11,23 @@ const lease = """
 
   """
 
-fn months_with(added: Str) -> List<Month> { of(ledger.intervals(book.parse(lease + added)), 2) }
+fn record_with(added: Str) -> List<Interval> { ledger.intervals(book.parse(lease + added)) }
 
 // The last month's opening, produced, picked up, lost and closing, for smith, jones and unshared.
 fn last_rows(added: Str) -> List<Text> {
-  month = months_with(added).last() else return []
+  record = record_with(added)
+  all = of(record, 2)
+  month = all.last() else return []
   month.stocks.map(row => "{row.opening} {row.produced} {row.picked_up} {row.lost} {row.closing}")
 }
 
-expect months_with("").is_empty()
+expect of(record_with(""), 2).is_empty()
 
 test "an interval is in the month in which it begins" {
   added = ["01-31T23:59", "02-01T00:00", "04-02T07:00", "04-03T07:00"]
     .map(at => "gauge 2027-{at} north=40in,0in\n")
     .join("")
-  expect months_with(added).map(month => "{month.name}: {month.start} {month.end}") == [
+  expect of(record_with(added), 2).map(month => "{month.name}: {month.start} {month.end}") == [
     "2027-01: 2027-01-01T07:00 2027-02-01T00:00",
     "2027-02: 2027-02-01T00:00 2027-04-02T07:00",
     "2027-04: 2027-04-02T07:00 2027-04-03T07:00",
@@ -34,7 +36,7 @@ test "an interval is in the month in which it begins" {
 
 test "the same month of another year is another month" {
   added = "gauge 2028-01-01T07:00 north=40in,0in\ngauge 2028-01-02T07:00 north=40in,0in"
-  expect months_with(added).map(month => "{month.name}") == ["2027-01", "2028-01"]
+  expect of(record_with(added), 2).map(month => "{month.name}") == ["2027-01", "2028-01"]
 }
 
 test "a well that's shut in still has its part of a pickup, months later" {

@@ -1,4 +1,7 @@
 // Which of a month's loads were paid for, and what each well earned.
+import time { YearMonth }
+import ./book { Book }
+import ./ledger { Interval }
 import ./months { Month }
 import ./sales { Ticket }
 import ./stocks
@@ -10,23 +13,106 @@ pub data Tally { tickets: Size, gross: Barrels, net: Barrels, dollars: Dollars }
 // The one with no name has the tickets that aren't settled.
 pub data Buyer { name: Text?, tally: Tally }
 
-pub data Statement {
-  month: Month,
-  tickets: List<Ticket>,
-  buyers: List<Buyer>,
-  total: Tally,
-  earnings: List<Dollars>,  // for each of the month's stocks
+pub type Statement {
+  pub readonly month: Month,
+  pub readonly tickets: List<Ticket>,
+  pub readonly buyers: List<Buyer>,
+  pub readonly total: Tally,
+  pub readonly earnings: List<Dollars>,  // for each of the month's stocks
+}
+  // The tickets, the buyers and the wells add up to the same barrels and cents.
+  claim @total.counts(@tickets) and @total.adds_up(@buyers)
+  claim @total.gross == @month.stocks.sum(stock => stock.picked_up)
+    and @total.dollars == @earnings.sum()
+
+  // Each buyer has just its own tickets, and each well is paid by the oil that was taken from it.
+  claim every buyer in @buyers {
+    buyer.tally.counts(@tickets.filter(each => each.buyer() == buyer.name))
+  }
+  claim @earnings.size == @month.stocks.size and every row, earned in @earnings {
+    earned >= 0
+      and stocks.is_in_proportion(
+        earned.units,
+        @total.dollars.units,
+        @month.stocks[row].picked_up.units,
+        @total.gross.units,
+      )
+  }
+
+spec fn cents_of(ticket: Ticket) -> Int {
+  sale = ticket.sale else return 0
+  (sale.net.units * sale.price.units + 5000) / 10_000
 }
 
-pub fn Statement.new(month: Month, book_tickets: [Ticket]) -> Statement {
+spec fn Tally.counts(self, tickets: [Ticket]) -> Bool {
+  @tickets == tickets.size
+    and @gross.units == tickets.sum(each => each.gross.units)
+    and @net.units == tickets.sum(each => (each.sale?.net else 0).units)
+    and @dollars.units == tickets.sum(each => cents_of(each))
+}
+
+spec fn Tally.adds_up(self, buyers: [Buyer]) -> Bool {
+  @tickets == buyers.sum(buyer => buyer.tally.tickets)
+    and @gross.units == buyers.sum(buyer => buyer.tally.gross.units)
+    and @net.units == buyers.sum(buyer => buyer.tally.net.units)
+    and @dollars.units == buyers.sum(buyer => buyer.tally.dollars.units)
+}
+
+// The month's statement, or none if no interval begins in it.
+pub fn of(lease: Book, record: [Interval], name: YearMonth) -> Statement? {
+  proved require lease.has_sound_tickets() and ledger.is_record_of(record, lease)
+  claim (result is none) == record.all(interval => interval.start.month() != name)
+  claim if result is some(shown) {
+    shown.month.name == name
+      and months.of(record, lease.wells.size).has(shown.month)
+      and is_permutation(
+        shown.tickets,
+        lease.tickets.filter(
+          each => shown.month.start.minutes < each.at.minutes <= shown.month.end.minutes
+        ),
+      )
+  }
+
+  all = months.of(record, lease.wells.size)
+  month = copy all[try all.find_where(each => each.name == name)]
+  proof ledger.run_has_its_pickups(month.intervals, lease)
+  Statement(month, lease.tickets)
+}
+
+fn Statement.new(take month: Month, book_tickets: [Ticket]) -> Statement {
+  proved require every ticket in book_tickets { ticket.is_within_gross() }
+  proved require month.balance.picked_up.units
+    == sales.gross_between(book_tickets, month.start, month.end)
+  claim result.month == month
+  claim is_permutation(
+    result.tickets,
+    book_tickets.filter(each => month.start.minutes < each.at.minutes <= month.end.minutes),
+  )
+
   var tickets = book_tickets.filter(each => month.start < each.at <= month.end)
   tickets.sort_by(each => (each.at, each.number[..]))
   total = tally(tickets)
+  spec unsorted =
+    book_tickets.filter(each => month.start.minutes < each.at.minutes <= month.end.minutes)
+  prove is_permutation(tickets, unsorted)
+  proof permutation_sum(tickets, unsorted, each => each.gross.units)
+  prove unsorted.sum(each => each.gross.units)
+    == sales.gross_between(book_tickets, month.start, month.end)
+  prove total.gross == month.balance.picked_up
+  proof dollars_need_barrels(tickets)
   earnings = stocks.split(total.dollars, month.stocks.map(stock => stock.picked_up))
   Statement { month, tickets, buyers: buyers_of(tickets), total, earnings }
 }
 
+proof fn dollars_need_barrels(tickets: [Ticket]) {
+  require every ticket in tickets { ticket.is_within_gross() }
+  claim tickets.sum(each => cents_of(each)) >= 0
+  claim tickets.sum(each => cents_of(each)) == 0 or tickets.sum(each => each.gross.units) > 0
+}
+
 fn tally(tickets: [Ticket]) -> Tally {
+  claim result.counts(tickets)
+
   Tally {
     tickets: tickets.size,
     gross: tickets.sum(each => Barrels(each.gross)),
@@ -36,9 +122,82 @@ fn tally(tickets: [Ticket]) -> Tally {
 }
 
 fn buyers_of(tickets: [Ticket]) -> List<Buyer> {
-  groups = tickets.group_by(each => each.sale.map(sale => copy sale.buyer))
-  var buyers =
-    groups.entry_list().map(group => Buyer { name: group.key, tally: tally(group.value) })
-  buyers.sort_by(buyer => (buyer.name is none, buyer.name else ""))
+  claim every total: Tally {
+    if total.counts(tickets) { total.adds_up(result) }
+  }
+
+  claim every buyer in result {
+    buyer.tally.counts(tickets.filter(each => each.buyer() == buyer.name))
+  }
+
+  var names = List<Text?>()
+  for done, ticket in tickets {
+    invariant every name: Text? { names.count(each => each == name) <= 1 }
+    invariant every each in tickets[..done] { names.has(each.buyer()) }
+
+    names.push_unique(ticket.buyer())
+  }
+
+  names.sort_by(name => (name is none, name else ""))
+  buyers =
+    names.map(name => Buyer { name, tally: tally(tickets.filter(each => each.buyer() == name)) })
+  prove every ticket in tickets { names.count(name => name == ticket.buyer()) == 1 }
+  prove every ticket in tickets { buyers.count(buyer => buyer.name == ticket.buyer()) == 1 }
+  proof buyers_add_up(tickets, buyers)
   buyers
+}
+
+proof fn buyers_add_up(tickets: [Ticket], buyers: [Buyer]) {
+  require every ticket in tickets { buyers.count(buyer => buyer.name == ticket.buyer()) == 1 }
+  require every buyer in buyers {
+    buyer.tally.counts(tickets.filter(each => each.buyer() == buyer.name))
+  }
+
+  claim every total: Tally {
+    if total.counts(tickets) { total.adds_up(buyers) }
+  }
+
+  column_adds_up(tickets, buyers, _ => 1, buyer => buyer.tally.tickets)
+  column_adds_up(tickets, buyers, each => each.gross.units, buyer => buyer.tally.gross.units)
+  column_adds_up(
+    tickets,
+    buyers,
+    each => (each.sale?.net else 0).units,
+    buyer => buyer.tally.net.units,
+  )
+  column_adds_up(tickets, buyers, each => cents_of(each), buyer => buyer.tally.dollars.units)
+}
+
+proof fn column_adds_up(
+  tickets: [Ticket],
+  buyers: [Buyer],
+  of_ticket: fn(Ticket) -> Int,
+  of_buyer: fn(Buyer) -> Int,
+) {
+  require every ticket in tickets { buyers.count(buyer => buyer.name == ticket.buyer()) == 1 }
+  require every buyer in buyers {
+    of_buyer(buyer) == tickets.filter(each => each.buyer() == buyer.name).sum(of_ticket)
+  }
+
+  claim buyers.sum(of_buyer) == tickets.sum(of_ticket)
+
+  prove every ticket in tickets {
+    buyers.sum(buyer => if ticket.buyer() == buyer.name { of_ticket(ticket) } else { 0 })
+      == of_ticket(ticket)
+  } by {
+    paid_once(buyers, ticket.buyer(), of_ticket(ticket))
+  }
+
+  sum_by_rows_or_columns(
+    buyers,
+    tickets,
+    (buyer, ticket) => if ticket.buyer() == buyer.name { of_ticket(ticket) } else { 0 },
+    of_buyer,
+    of_ticket,
+  )
+}
+
+proof fn paid_once(buyers: [Buyer], name: Text?, amount: Int) {
+  claim buyers.sum(buyer => if name == buyer.name { amount } else { 0 })
+    == amount * buyers.count(buyer => buyer.name == name)
 }

@@ -3,7 +3,6 @@ import time { YearMonth }
 import unicode
 import ./book { Book }
 import ./ledger { Interval }
-import ./months
 import ./report { labeled, number_table }
 import ./sales { Ticket }
 import ./statement { Statement, Tally }
@@ -11,23 +10,22 @@ import ./units { Barrels, Dollars }
 import ./wells { Well }
 
 pub fn text(lease: Book, record: [Interval], name: YearMonth) -> Text {
+  proved require lease.has_sound_tickets() and ledger.is_record_of(record, lease)
+
   caveat = if lease.measurements.last()?.at.month() == name {
     "Unfinished: tickets since the last measurement aren't counted.\n"
   } else {
     ""
   }
 
-  all = months.of(record, lease.wells.size)
-  month =
-    all.first_where(each => each.name == name) else return "No interval begins in {name}.\n{caveat}"
-  shown = Statement(month, lease.tickets)
+  shown = statement.of(lease, record, name) else return "No interval begins in {name}.\n{caveat}"
   pickups = if shown.tickets.is_empty() {
     "No pickups.\n"
   } else {
     "{ticket_table(shown.tickets)}\n{buyer_table(shown)}"
   }
 
-  "Statement for {name}: {month.start} to {month.end}\n{caveat}"
+  "Statement for {name}: {shown.month.start} to {shown.month.end}\n{caveat}"
     + "\n{pickups}\n{well_table(shown, lease.wells)}"
 }
 
