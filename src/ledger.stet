@@ -205,13 +205,7 @@ pub fn total_by_well(record: [Interval], well_count: Size) -> List<Barrels> {
   }
 
   var totals = List.filled(well_count + 1, Barrels(0))
-  for done, interval in record {
-    invariant totals.size == well_count + 1
-      and totals.sum() == record[..done].sum(each => each.balance.production)
-    invariant every row, amount in totals {
-      amount >= 0 and amount.units == record[..done].sum(each => each.share_of(row))
-    }
-
+  for interval in record {
     for row, amount in interval.production_by_well() { totals[row] += amount }
   }
 

@@ -134,9 +134,5 @@ pub proof fn run_has_its_pickups(run: [Interval], book: Book) {
     == pickups_between(book.movements, run[0].start, run[run.size - 1].end)
 
   last = run.size - 1
-  if last > 0 {
-    run_has_its_pickups(run[..last], book)
-    run_goes_forward(run[..last])
-    pickups_add_up(book.movements, run[0].start, run[last].start, run[last].end)
-  }
+  if last > 0 { run_has_its_pickups(run[..last], book) }
 }

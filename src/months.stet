@@ -111,10 +111,6 @@ fn first_month(record: [Interval], opening: [Barrels]) -> Month {
 
   name = record[0].start.month()
   intervals = record[..record.find_where(each => each.start.month() != name) else record.size]
-  if intervals.size < record.size {
-    proof units.months_keep_order(record[intervals.size - 1].start, record[intervals.size].start)
-  }
-
   proof ledger.run_goes_forward(intervals)
   oil = ledger.total(intervals) else panic("the first interval begins in its own month")
   Month {

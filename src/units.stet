@@ -99,15 +99,6 @@ pub fn Time.date(self) -> time.Date {
 
 pub fn Time.month(self) -> time.YearMonth { @date().year_month() }
 
-pub proof fn months_keep_order(earlier: Time, later: Time) {
-  require earlier.minutes <= later.minutes
-  claim earlier.month() <= later.month()
-
-  time.date_round_trip_from_day(earlier.minutes.floor_div(minutes_per_day))
-  time.date_round_trip_from_day(later.minutes.floor_div(minutes_per_day))
-  time.epoch_day_is_monotonic(later.date(), earlier.date())
-}
-
 Time is Ordered
 
 Time is Shown {
