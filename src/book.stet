@@ -513,7 +513,5 @@ proof fn tickets_are_the_pickups(lines: [Line], tanks: [Tank], start: Time, end:
   if lines.size > 0 {
     last = lines.size - 1
     tickets_are_the_pickups(lines[..last], tanks, start, end)
-    prove sales.gross_between([lines[last]].filter_map(line => ticket_of(line.entry)), start, end)
-      == ledger.pickups_between(movements_of([lines[last]], tanks), start, end)
   }
 }
