@@ -2,7 +2,7 @@
 
 `tankbook` turns daily tank measurements and buyers' pickup tickets into a running production record. It shares the
 oil among the wells, and ends every run with the unexplained losses, any fall in output and the days until each tank
-fills.
+fills. It also records what the buyers pay, and prints a monthly statement of what each well earned.
 
 Build it with `stet build`, and copy tmp/main to a folder on your PATH as `tankbook`.
 
@@ -187,14 +187,27 @@ Proved, from the point where the book's lines have been read:
 - A tank that transfers keep filling, as "The forecast" describes, doesn't run over before its forecast if it goes on
   at that week's average measured rise. That rule makes no forecast later, and changes no other tank's. The rest of
   choosing a rate is only tested.
+- Each sale goes to the ticket that it names. No ticket has two, and no net is more than 5% above its gross. A sale's
+  dollars are net times price, to the nearest cent with halves up.
+- Books that differ only in their sales have the same record, with the same production, losses and shares. The wells'
+  barrels in a statement are worked out from that record alone.
+- A month has a statement just when an interval begins in it, and that statement has all such intervals. Each pickup
+  between the first measurement and the last is in exactly one statement, with its sale.
+- In each row of a statement's wells, Opening plus Produced, less Picked up and Lost, is Closing, and nothing is
+  negative. The rows add up to the lease's own figures, with the measured stocks. Each row opens as it last closed, and
+  the first stock is all Unshared. Produced is the sum of the row's shares.
+- A row's pickups, losses and dollars are each within a hundredth of its exact proportion. Which rows get the odd
+  hundredths is only tested.
+- A statement's tickets, buyers and wells add up to the same barrels and cents, and each buyer has just its own tickets.
 - What's saved begins with all the text that was in the book. It ends with the new entry's line, and can be read as a
   book.
 
-Only tested: reading the entries and refusing other bad or repeated ones, the printed tables, naming the tank that's
-short, the warnings about output and dates, and saving through crashes, power cuts and runs at the same time. The
-report, with each well's barrels, is also compared with a simulated lease whose true production is known, and run on
-fifty years of entries. The forecast is compared with simulated tanks that fill steadily or by transfers, and with weeks
-that have switches of tanks, idle wells and wrong amounts on transfers.
+Only tested: reading the entries and refusing other bad or repeated ones, the printed tables and their order, naming the
+tank that's short, the warnings about output and dates, that a sale changes no forecast, and saving through crashes,
+power cuts and runs at the same time. The report, with each well's barrels, is also compared with a simulated lease
+whose true production is known, and every figure of a statement with a plain model of its rules. Both are run on fifty
+years of entries. The forecast is compared with simulated tanks that fill steadily or by transfers, and with weeks that
+have switches of tanks, idle wells and wrong amounts on transfers.
 
 Checked on every run: measurements are in order of time, and in a total each interval opens with the stock that the
 one before closed with.

@@ -45,6 +45,13 @@ pub proof fn late_ticket_corrects_its_interval(
   }
 }
 
+// The record is all that the report, the warnings and the months' barrels are worked out from.
+pub proof fn sales_change_no_interval(lease: Book, resold: Book) {
+  require lease.tanks == resold.tanks, lease.wells == resold.wells
+  require lease.measurements == resold.measurements, lease.movements == resold.movements
+  claim intervals(lease) == intervals(resold)
+}
+
 spec fn measured_rise_of(
   earlier: Measurement,
   later: Measurement,

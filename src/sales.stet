@@ -7,7 +7,11 @@ pub data Sale { buyer: Text, net: Volume, price: Price }
 // A pickup as its buyer knows it. `gross` is all that left the tank.
 pub data Ticket { number: Text, at: Time, gross: Volume, sale: Sale? }
 
-pub fn Ticket.buyer(self) -> Text? { @sale.map(sale => copy sale.buyer) }
+pub fn Ticket.buyer(self) -> Text? {
+  claim if @sale is some(sale) { result == sale.buyer } else { result is none }
+
+  @sale.map(sale => copy sale.buyer)
+}
 
 pub spec fn Ticket.is_within_gross(self) -> Bool {
   @sale is not some(sale) or sale.net.units * 100 <= @gross.units * 105
