@@ -67,6 +67,22 @@ The report begins:
     Total             18.01  12.01   6.03      0.00
     Hours pumped       72.0   72.0   58.0
 
+## A tank that's just standing
+
+Write `same` for a tank that you didn't read because nothing went in or out.
+
+    tankbook gauge north=same south=12ft,3.25in
+
+That repeats both of the tank's depths from the measurement just before in time, which may itself say `same`. It's
+refused if there's no such measurement, or if that one left the tank out. Any or all of the tanks may be `same`. The word
+is in small letters, and stands for the whole reading.
+
+The line is saved with the word, so the book shows which days you really read the tape, and you can write it there by
+hand too. If you correct the earlier reading, or enter a forgotten measurement in between, each `same` after it follows.
+
+**A leak in a standing tank won't show until the tank is really read again.** All of it then shows in the interval that
+ends with that reading. To enter it as a known loss, date all of it in that interval, and not on the days of `same`.
+
 ## Known losses
 
 **A loss counts in the one interval that it's dated in.** For a leak of several days, enter each interval's part

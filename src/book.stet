@@ -1,6 +1,6 @@
 // The whole book, with its entries checked against each other. They may be written in any order.
 import ./balance { Kind, Movement }
-import ./entry { Entry, Gauge, Refusal, refusal }
+import ./entry { Entry, Gauge, Refusal, WrittenReading, refusal }
 import ./ledger
 import ./sales { Ticket }
 import ./tank_table { Reading, TankTable }
@@ -12,7 +12,8 @@ pub data Tank { name: Text, tank_table: TankTable }
 // A tank that was left out has no reading, and holds nothing.
 pub data Measurement {
   at: Time,
-  readings: List<Reading?>,  // for each tank, as are oil and water
+  readings: List<Reading?>,  // for each tank, as are is_repeated, oil and water
+  is_repeated: List<Bool>,   // whether the reading was written as `same`
   oil: List<Volume>,
   water: List<Volume>,
   pumped: List<Minutes?>,  // for each well, since the measurement before
@@ -198,6 +199,12 @@ fn find_well(wells: [Well], name: Str) -> Size {
   wells.find_where(well => well.name == name) else fail refusal("there's no well named {name}")
 }
 
+spec fn Measurement.written_reading(self, tank: Int) -> WrittenReading? {
+  if @is_repeated.get(tank) == true { return :same }
+  reading = try @readings.get(tank)
+  :depths(try reading)
+}
+
 spec fn has_each_gauge(
   measurements: [Measurement],
   lines: [Line],
@@ -231,29 +238,60 @@ fn read_measurements(lines: [Line], tanks: [Tank], wells: [Well]) -> List<Measur
   }
 
   numbered.sort_by_int(((_, measurement)) => measurement.at.minutes)
-  for i in 1..numbered.size {
-    (earlier_line, earlier) = numbered[i - 1]
-    (later_line, later) = numbered[i]
+  measurements = fill_in_repeats(numbered, tanks)
+  for i in 1..measurements.size {
+    (earlier_line, later_line) = (numbered[i - 1].0, numbered[i].0)
+    earlier = measurements[i - 1]
+    later = measurements[i]
     on_line(max(earlier_line, later_line), () => check_follows(earlier, later, tanks))
     on_line(later_line, () => check_hours(earlier, later, wells))
   }
 
-  numbered.map(((_, measurement)) => measurement)
+  measurements
 }
 
+// Takes the measurements in order of time, each with the number of its line.
+fn fill_in_repeats(numbered: [(Int, Measurement)], tanks: [Tank]) -> List<Measurement> {
+  var filled = List<Measurement>()
+  for (number, written) in numbered {
+    measurement = on_line(number, () => with_repeats(written, filled, tanks))
+    filled.push(measurement)
+  }
+
+  filled
+}
+
+fn with_repeats(written: Measurement, earlier: [Measurement], tanks: [Tank]) -> Measurement {
+  var filled = written
+  for at, tank in tanks {
+    if not written.is_repeated[at] { continue }
+    if earlier.last() is not some(before) or before.readings[at] is none {
+      fail refusal("tank {tank.name} has no reading to repeat")
+    }
+
+    filled.readings[at] = before.readings[at]
+    filled.oil[at] = before.oil[at]
+    filled.water[at] = before.water[at]
+  }
+
+  filled
+}
+
+// A tank that's `same` is only marked here, since the line that it repeats may be further down.
 fn measure(gauge: Gauge, tanks: [Tank], wells: [Well]) -> Measurement {
   claim if succeeds { result.at == gauge.at and follows_tables(result, tanks) }
 
   // Each reading goes to the tank that it names, and each well's hours to that well.
   claim if succeeds {
-    every name, reading in gauge.readings {
-      any at, tank in tanks { tank.name == name and result.readings[at] == reading }
+    every name, written in gauge.readings {
+      any at, tank in tanks { tank.name == name and result.written_reading(at) == written }
     }
   }
 
   claim if succeeds {
     every at, tank in tanks {
-      result.readings[at] is none or result.readings[at] == gauge.readings.get(tank.name)
+      result.written_reading(at) is none
+        or result.written_reading(at) == gauge.readings.get(tank.name)
     }
   }
 
@@ -271,8 +309,14 @@ fn measure(gauge: Gauge, tanks: [Tank], wells: [Well]) -> Measurement {
 
   var readings = List<Reading?>.filled(tanks.size, none)
   var oil = List.filled(tanks.size, Volume(0)), water = List.filled(tanks.size, Volume(0))
-  for name, reading in gauge.readings {
+  var is_repeated = List.filled(tanks.size, false)
+  for name, written in gauge.readings {
     tank = find_tank(tanks, name)
+    :depths(reading) = written else {
+      is_repeated[tank] = true
+      continue
+    }
+
     contents = tanks[tank].tank_table.contents(reading) else fail refusal(
       "tank {name}'s table ends at {depth_text(tanks[tank].tank_table.top().depth)}"
     )
@@ -285,7 +329,7 @@ fn measure(gauge: Gauge, tanks: [Tank], wells: [Well]) -> Measurement {
   var pumped = List<Minutes?>.filled(wells.size, none)
   for name, minutes in gauge.pumped { pumped[find_well(wells, name)] = minutes }
 
-  Measurement { at: gauge.at, readings, oil, water, pumped }
+  Measurement { at: gauge.at, readings, is_repeated, oil, water, pumped }
 }
 
 // A tank joins and leaves the measurements with no oil in it. Otherwise forgetting it once would

@@ -121,3 +121,31 @@ test "with any of Unicode's line breaks, the book is either read whole or refuse
 
   expect read == parse(lines.join("\n"))
 }
+
+test "same repeats both depths from the measurement just before in time" {
+  added = """
+    gauge 2027-01-05T07:00 north=same south=same
+    gauge 2027-01-02T07:00 north=same
+    gauge 2027-01-04T07:00 north=same south=1ft,2in
+    gauge 2027-01-03T07:00 north=6ft,5in south=1in,1in
+    """
+  measured = parse(opening + added).measurements
+  expect measured.map(each => (each.oil[0], each.water[0]))
+    == [(56, 4), (56, 4), (67, 5), (67, 5), (67, 5)]
+  expect measured[4].readings[0] == Reading { depth: 72_000, water_depth: 5000 }
+  expect measured[4].readings[1] == Reading { depth: 12_000, water_depth: 2000 }
+}
+
+test "same needs a reading at the measurement just before" {
+  expect problem("gauge 2026-12-31T07:00 north=same") == "4: tank north has no reading to repeat"
+  expect problem("gauge 2027-01-02T07:00 north=same south=same")
+    == "4: tank south has no reading to repeat"
+  expect problem("gauge 2027-01-02T07:00 north=same east=same") == "4: there's no tank named east"
+  expect problem("gauge 2027-01-01T07:00 north=same")
+    == "4: the tanks were already measured at 2027-01-01T07:00"
+}
+
+test "a tank whose oil was repeated still has to be measured" {
+  expect problem("gauge 2027-01-02T07:00 north=same\ngauge 2027-01-03T07:00 south=0in,0in")
+    == "5: tank north has oil at 2027-01-02T07:00, so it must be measured at 2027-01-03T07:00 too"
+}

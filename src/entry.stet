@@ -14,7 +14,10 @@ pub type Entry =
   | loss(at: Time, tank: Text, barrels: Volume)
 
 // One visit to the tanks, with how long the wells have pumped since the one before.
-pub data Gauge { at: Time, readings: Map<Text, Reading>, pumped: Map<Text, Minutes> }
+pub data Gauge { at: Time, readings: Map<Text, WrittenReading>, pumped: Map<Text, Minutes> }
+
+// `same` stands for the tank's reading at the measurement just before.
+pub type WrittenReading = depths(Reading) | same
 
 // Why an entry can't go in the book, in words for the person who wrote it.
 pub data Refusal { reason: Text }
@@ -74,7 +77,7 @@ fn table_of(words: [Str]) -> TankTable {
 }
 
 fn gauge(at: Time, words: [Str]) -> Gauge {
-  var readings = Map<Text, Reading>(), pumped = Map<Text, Minutes>(), is_hours = false
+  var readings = Map<Text, WrittenReading>(), pumped = Map<Text, Minutes>(), is_hours = false
   for word in words {
     if word == "hours" {
       is_hours = true
@@ -100,13 +103,14 @@ fn well_hours(word: Str) -> (Text, Minutes) {
 }
 
 // The water has no default, since water that was left out would count as oil.
-fn tank_reading(word: Str) -> (Text, Reading) {
+fn tank_reading(word: Str) -> (Text, WrittenReading) {
   (tank, depths) = word.cut('=')
+  if depths == "same" { return (name(tank), :same) }
   (liquid, some(water)) = (depths else "").cut(',')
     else fail refusal("'{word}' isn't a tank's depth and bottom water, such as north=5ft3in,4in")
 
   if depth(water) > depth(liquid) { fail refusal("the water in '{word}' is above the liquid") }
-  (name(tank), Reading { depth: depth(liquid), water_depth: depth(water) })
+  (name(tank), :depths(Reading { depth: depth(liquid), water_depth: depth(water) }))
 }
 
 // Capitals are ignored, so that ticket A17 can't be entered again as a17.

@@ -14,7 +14,7 @@ test "each kind of entry is read" {
   expect read_line("gauge 1970-01-01T12:00 north=5ft3-1/4in,4in south=0in,0in") is :gauge(visit)
     and visit.at == noon
     and visit.readings.size == 2
-    and visit.readings.get("north") == Reading { depth: 63_250, water_depth: 4000 }
+    and visit.readings.get("north") == :depths(Reading { depth: 63_250, water_depth: 4000 })
   expect read_line("ticket 1970-01-01T12:00 A17 north 160.25")
     == :ticket(noon, "a17", "north", 160.25)
   expect read_line("sale A17 CHS 158.5 69.1275")
@@ -34,6 +34,24 @@ test "wells, their tests and their hours are read" {
   expect reason("gauge 1970-01-01T12:00 n=1ft,0in hours a=1 a=2") == "well a has its hours twice"
   expect reason("gauge 1970-01-01T12:00 n=1ft,0in hours a")
     == "'a' isn't a well's hours, such as smith=12.5"
+}
+
+test "same is in small letters, and stands for a whole reading" {
+  start = "gauge 1970-01-01T12:00"
+  expect read_line("{start} North=same") is :gauge(visit) and visit.readings.get("north") == :same
+  for depths in ["same,4in", "5ft,same", "same,same"] {
+    expect reason("{start} n={depths}")
+      == "'same' isn't a depth, such as 4in, 5ft3.25in or 5ft3-1/4in"
+  }
+
+  for word in ["n=Same", "n=SAME", "same"] {
+    expect reason("{start} {word}")
+      == "'{word}' isn't a tank's depth and bottom water, such as north=5ft3in,4in"
+  }
+
+  expect reason("{start} n=same N=1ft,0in") == "tank n is measured twice"
+  expect reason("{start} n=same hours a=same")
+    == "'a=same' isn't a well's hours, such as smith=12.5"
 }
 
 test reason {

@@ -26,7 +26,8 @@ type Command =
   | tank(name: Text, rows: Words, Note)  // add a tank and its table, as in: north 1ft=14 15ft=210
   | well(name: Text, Note)  // add a well
   | well_test(well: Text, barrels: Text, Dated)  // enter what a well makes in 24 hours of pumping
-  | gauge(readings: Words, Visit)  // enter each tank's depth and water, as in: north=5ft3-1/4in,4in
+  // enter each tank's depth and water, as in: north=5ft3-1/4in,4in south=same
+  | gauge(readings: Words, Visit)
   | ticket(number: Text, tank: Text, barrels: Text, Pickup)  // enter a buyer's pickup ticket
   | sale(number: Text, buyer: Text, net: Text, price: Text, Note)  // enter what a buyer paid
   | transfer(from: Text, to: Text, barrels: Text, Dated)  // enter oil that was moved between tanks
