@@ -83,6 +83,11 @@ hand too. If you correct the earlier reading, or enter a forgotten measurement i
 **A leak in a standing tank won't show until the tank is really read again.** All of it then shows in the interval that
 ends with that reading. To enter it as a known loss, date all of it in that interval, and not on the days of `same`.
 
+**Read the tape after oil goes in or out.** `same` is refused for a tank that had a transfer since the measurement before,
+because the oil that moved would count as production. A late transfer is refused too, until you replace that `same` with
+the tank's depths. A pickup or a known loss isn't refused. Its barrels count as production, and as an unexplained loss
+when the tank is next read, until you replace the first `same` after it.
+
 ## Known losses
 
 **A loss counts in the one interval that it's dated in.** For a leak of several days, enter each interval's part

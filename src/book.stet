@@ -462,6 +462,10 @@ fn check_movement(movement: Movement, tanks: [Tank], measurements: [Measurement]
     :transfer(to) => {
       if to == movement.tank { fail refusal("a transfer needs two different tanks") }
       check_is_measured(to, tanks, around)
+      if measurements.get(next) is some(after) {
+        check_is_really_read(movement.tank, tanks, after)
+        check_is_really_read(to, tanks, after)
+      }
     }
   }
 }
@@ -469,6 +473,16 @@ fn check_movement(movement: Movement, tanks: [Tank], measurements: [Measurement]
 fn check_is_measured(tank: Size, tanks: [Tank], measurements: [Measurement]) {
   if measurements.first_where(measurement => measurement.readings[tank] is none) is some(without) {
     fail refusal("tank {tanks[tank].name} wasn't measured at {without.at}")
+  }
+}
+
+// If `same` hid either end of a transfer, the oil that moved would count as production, in that
+// interval or when the tank is next read.
+fn check_is_really_read(tank: Size, tanks: [Tank], after: Measurement) {
+  if after.is_repeated[tank] {
+    fail refusal(
+      "tank {tanks[tank].name} had a transfer, so it needs its depths at {after.at}, not 'same'"
+    )
   }
 }
 

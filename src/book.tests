@@ -149,3 +149,18 @@ test "a tank whose oil was repeated still has to be measured" {
   expect problem("gauge 2027-01-02T07:00 north=same\ngauge 2027-01-03T07:00 south=0in,0in")
     == "5: tank north has oil at 2027-01-02T07:00, so it must be measured at 2027-01-03T07:00 too"
 }
+
+test "same can't hide either end of a transfer" {
+  moved = """
+    tank spare 10ft=120
+    gauge 2027-01-02T07:00 north=same south=0in,0in spare=0in,0in
+    transfer {each("2027-01-02T07:01", "2027-01-03T07:00")} north south 20
+    gauge 2027-01-04T07:00 north=same south=same
+    gauge 2027-01-03T07:00 spare=same
+    """
+  advice = "had a transfer, so it needs its depths at 2027-01-03T07:00, not 'same'"
+  expect problem("{moved} north=same south=10in,0in") == "6: tank north {advice}"
+  expect problem("{moved} north=40in,4in south=same") == "6: tank south {advice}"
+  expect problem("{moved} north=same south=same") == "6: tank north {advice}"
+  expect problem("{moved} north=40in,4in south=10in,0in") == "none"
+}

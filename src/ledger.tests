@@ -29,3 +29,21 @@ test "a total opens with the first interval and closes with the last" {
   expect total(intervals(book.parse(awaiting_ticket))) is some(all)
     and (all.opening, all.production, all.unexplained_loss, all.closing) == (76, 18, 50, 44)
 }
+
+test "what left a standing tank shows only when the tank is really read" {
+  standing = """
+    gauge 2027-01-05T07:00 north=same
+    gauge 2027-01-06T07:00 north=same
+    gauge 2027-01-07T07:00 north=47in,6in
+
+    """
+  before = outcomes("")
+  expect outcomes(standing) == "{before} 0.00/0.00 0.00/0.00 0.00/3.00"
+
+  // An entry explains that only if it's in the interval that ends with the real reading.
+  (kind, rest) = each(("loss", "north 3"), ("ticket", "1 north 3"))
+  expect outcomes(standing + "{kind} 2027-01-06T12:00 {rest}")
+    == "{before} 0.00/0.00 0.00/0.00 0.00/0.00"
+  expect outcomes(standing + "{kind} 2027-01-05T12:00 {rest}")
+    == "{before} 0.00/0.00 3.00/0.00 0.00/3.00"
+}

@@ -802,6 +802,18 @@ test "every tank may be same, with the wells' hours" with scenarios {
   })
 }
 
+test "of a transfer and a same that hides it, the second to be entered is refused" with scenarios {
+  reason = "tank north had a transfer, so it needs its depths at 2027-03-01T09:00, not 'same'"
+  (transfer, gauge) = ("transfer north south 5", "gauge north=same south=4ft8in,2.5in")
+  with_book(sample, () => {
+    _ = output(transfer)
+    expect run_command(gauge) == failure(1, "not saved: line 9 would be wrong: {reason}")
+    write_file("tankbook.txt", sample)
+    _ = output(gauge)
+    expect run_command(transfer) == failure(1, "not saved: {reason}")
+  })
+}
+
 test "the help shows same" with scenarios {
   arguments = each("--help", "gauge --help")
   with_book("", () => { expect output(arguments).contains("south=same") })
