@@ -51,6 +51,8 @@ data Truth {
 data TrueWell { per_hour: Int, is_tested: Bool = false, flows_to: Tank? }
 
 type Lease {
+  writes_same: Bool,
+  repeatable: Map<Tank, Text> = Map(),  // each tank's last depths, unless it's had a transfer since
   oil: List<Int> = [5000, 12_345, 0, 30_000, 700],
   water: List<Int> = [300, 0, 0, 0, 0],
   wells: List<TrueWell> = [
@@ -94,6 +96,7 @@ fn Lease.transfer(edit self, from: Tank, to: Tank, moved: Int, written: Int) {
   if from == to { return }
   drawn = @draw(from, moved)
   @oil[Int(to)] += drawn
+  @repeatable.retain((tank, _) => tank != from and tank != to)
   @lines.push("transfer {@now()} {from} {to} {decimal(written)}")
 }
 
@@ -106,7 +109,10 @@ fn Lease.write_test(edit self, name: WellName) {
 fn Lease.write_gauge(edit self) {
   readings = Tank.all.map(tank => {
     water = @water[Int(tank)]
-    "{tank}={tank.depth_of(@oil[Int(tank)] + water)},{tank.depth_of(water)}"
+    depths = "{tank.depth_of(@oil[Int(tank)] + water)},{tank.depth_of(water)}"
+    if @writes_same and @repeatable.get(tank) == depths { return "{tank}=same" }
+    @repeatable[tank] = depths
+    "{tank}={depths}"
   })
 
   hours = WellName.all.filter_map(name => {
@@ -176,8 +182,8 @@ fn Lease.act(edit self, step: Step) {
   }
 }
 
-fn check_report(steps: [Step], seed: u64) {
-  var lease = Lease {}
+fn check_report(steps: [Step], seed: u64, writes_same: Bool = false) {
+  var lease = Lease { writes_same }
   for tank in Tank.all { lease.lines.push("tank {tank} {tank.rows}") }
   lease.write_test(:smith)
   lease.write_test(:jones)
@@ -202,6 +208,13 @@ test "the report finds what really happened, in whatever order it was entered" (
   seed: u64,
 ) {
   check_report(steps, seed)
+}
+
+test "the report is still true if the tanks that didn't change are written as same" (
+  steps: Steps,
+  seed: u64,
+) {
+  check_report(steps, seed, writes_same: true)
 }
 
 test "a theft shows on a day when both sets of tanks had a transfer" {

@@ -48,3 +48,17 @@ statement = run("statement", f"{date:%Y-%m}")
 bought, stock = [line.split() for line in statement.splitlines() if line.startswith("Total")]
 assert stock[5] == f"{(north - 16 + south - 8) * 0.29:.2f}", statement
 assert stock[3] == bought[2] and stock[6] == bought[4] == f"{int(bought[1]) * 11200}.00", statement
+
+# A third tank stands for all fifty years, in a book that's written backward. It only adds its stock.
+standing = ["tank spare 15ft=180"]
+reading = "100in,4in"
+for line in lines:
+    standing.append(line.replace(" hours ", f" spare={reading} hours "))
+    if line.startswith("gauge"):
+        reading = "same"
+
+with open("tankbook.txt", "w") as book:
+    book.write("\n".join(reversed(standing)))
+
+with_spare, _ = [line.split() for line in run("report").splitlines() if line.startswith("Total")]
+assert with_spare[2:] == oil[2:6] + [f"{float(oil[6]) + 96:.2f}"], with_spare
