@@ -47,6 +47,7 @@ data Line { number: Int, entry: Entry }
 // Whether each tank's oil and water are what its own table gives for its reading.
 spec fn follows_tables(measurement: Measurement, tanks: [Tank]) -> Bool {
   measurement.readings.size == tanks.size
+    and measurement.is_repeated.size == tanks.size
     and measurement.oil.size == tanks.size
     and measurement.water.size == tanks.size
     and every at, tank in tanks {
@@ -57,6 +58,43 @@ spec fn follows_tables(measurement: Measurement, tanks: [Tank]) -> Bool {
         none => measurement.oil[at] == 0 and measurement.water[at] == 0
       }
     }
+}
+
+// Whether each tank that's `same` has the reading, the oil and the water that it had before.
+spec fn Measurement.repeats(self, before: Measurement) -> Bool {
+  every tank, is_repeated in @is_repeated {
+    if is_repeated {
+      before.readings.get(tank) is some(some(_))
+        and @readings.get(tank) == before.readings.get(tank)
+        and @oil.get(tank) == before.oil.get(tank)
+        and @water.get(tank) == before.water.get(tank)
+    }
+  }
+}
+
+pub spec fn has_its_repeats(measurements: [Measurement]) -> Bool {
+  every i, measurement in measurements {
+    if i == 0 {
+      not measurement.is_repeated.has(true)
+    } else {
+      measurement.repeats(measurements[i - 1])
+    }
+  }
+}
+
+// Whether both tanks of a transfer were really read at the end of its interval, if that has ended.
+spec fn is_in_plain_sight(movement: Movement, measurements: [Measurement]) -> Bool {
+  :transfer(to) = movement.kind else return true
+  every i in 1..measurements.size {
+    if measurements[i - 1].at.minutes < movement.at.minutes <= measurements[i].at.minutes {
+      measurements[i].is_repeated.get(movement.tank) == false
+        and measurements[i].is_repeated.get(to) == false
+    }
+  }
+}
+
+spec fn is_in_order(measurements: [Measurement]) -> Bool {
+  every i in 1..measurements.size { measurements[i - 1].at.minutes < measurements[i].at.minutes }
 }
 
 // All but a transfer takes oil off the lease, and so can add its barrels to production.
@@ -77,6 +115,13 @@ pub fn parse(text: Str) -> Book {
     result.movements == movements_of(lines, result.tanks)
       and has_own_tests(result.wells, lines)
       and has_each_gauge(result.measurements, lines, result.tanks, result.wells)
+  }
+
+  claim if succeeds { has_its_repeats(result.measurements) }
+
+  // No transfer is hidden by a `same`, where its oil would become production.
+  claim if succeeds {
+    every movement in result.movements { is_in_plain_sight(movement, result.measurements) }
   }
 
   // No entry takes more oil off the lease than its tank can hold.
@@ -205,13 +250,38 @@ spec fn Measurement.written_reading(self, tank: Int) -> WrittenReading? {
   :depths(try reading)
 }
 
+// The measurement as its own line gives it, with nothing filled in for a `same`.
+spec fn Measurement.as_written(self) -> Measurement {
+  Measurement {
+    ..self,
+    readings: List.filled_by(@readings.size, at => if @is_repeated.get(at) == true {
+      none
+    } else {
+      @readings[at]
+    }),
+    oil: List.filled_by(@oil.size, at => if @is_repeated.get(at) == true {
+      Volume(0)
+    } else {
+      @oil[at]
+    }),
+    water: List.filled_by(@water.size, at => if @is_repeated.get(at) == true {
+      Volume(0)
+    } else {
+      @water[at]
+    }),
+  }
+}
+
 spec fn has_each_gauge(
   measurements: [Measurement],
   lines: [Line],
   tanks: [Tank],
   wells: [Well],
 ) -> Bool {
-  is_permutation(measurements, lines.filter_map(line => measurement_of(line.entry, tanks, wells)))
+  is_permutation(
+    measurements.map(each => each.as_written()),
+    lines.filter_map(line => measurement_of(line.entry, tanks, wells)),
+  )
 }
 
 spec fn measurement_of(written: Entry, tanks: [Tank], wells: [Well]) -> Measurement? {
@@ -225,11 +295,15 @@ fn read_measurements(lines: [Line], tanks: [Tank], wells: [Well]) -> List<Measur
   }
 
   claim if succeeds { has_each_gauge(result, lines, tanks, wells) }
+  claim if succeeds { has_its_repeats(result) }
 
   var numbered = List<(Int, Measurement)>()
   for done, line in lines {
     // Without these two, the proof takes half a minute.
-    invariant every (_, measurement) in numbered { follows_tables(measurement, tanks) }
+    invariant every (_, measurement) in numbered {
+      follows_tables(measurement, tanks) and measurement.as_written() == measurement
+    }
+
     invariant numbered.map(((_, measurement)) => measurement)
       == lines[..done].filter_map(each => measurement_of(each.entry, tanks, wells))
 
@@ -238,7 +312,12 @@ fn read_measurements(lines: [Line], tanks: [Tank], wells: [Well]) -> List<Measur
   }
 
   numbered.sort_by_int(((_, measurement)) => measurement.at.minutes)
+  prove is_permutation(
+    numbered.map(((_, written)) => written),
+    lines.filter_map(line => measurement_of(line.entry, tanks, wells)),
+  )
   measurements = fill_in_repeats(numbered, tanks)
+  prove has_each_gauge(measurements, lines, tanks, wells)
   for i in 1..measurements.size {
     (earlier_line, later_line) = (numbered[i - 1].0, numbered[i].0)
     earlier = measurements[i - 1]
@@ -252,8 +331,27 @@ fn read_measurements(lines: [Line], tanks: [Tank], wells: [Well]) -> List<Measur
 
 // Takes the measurements in order of time, each with the number of its line.
 fn fill_in_repeats(numbered: [(Int, Measurement)], tanks: [Tank]) -> List<Measurement> {
+  proved require every (_, written) in numbered {
+    follows_tables(written, tanks) and written.as_written() == written
+  }
+
+  claim if succeeds {
+    every measurement in result { follows_tables(measurement, tanks) }
+  }
+
+  claim if succeeds {
+    result.map(each => each.as_written()) == numbered.map(((_, written)) => written)
+  }
+
+  claim if succeeds { has_its_repeats(result) }
+
   var filled = List<Measurement>()
-  for (number, written) in numbered {
+  for done, (number, written) in numbered {
+    invariant filled.size == done and has_its_repeats(filled)
+    invariant every i, each in filled {
+      follows_tables(each, tanks) and each.as_written() == numbered[i].1
+    }
+
     measurement = on_line(number, () => with_repeats(written, filled, tanks))
     filled.push(measurement)
   }
@@ -262,6 +360,19 @@ fn fill_in_repeats(numbered: [(Int, Measurement)], tanks: [Tank]) -> List<Measur
 }
 
 fn with_repeats(written: Measurement, earlier: [Measurement], tanks: [Tank]) -> Measurement {
+  proved require follows_tables(written, tanks),
+    every each in earlier { follows_tables(each, tanks) }
+  claim if succeeds {
+    follows_tables(result, tanks) and result.as_written() == written.as_written()
+  }
+
+  claim if succeeds and earlier.last() is some(before) { result.repeats(before) }
+
+  // It's refused just when there's nothing to repeat.
+  claim fails == any at, is_repeated in written.is_repeated {
+    is_repeated and (earlier.last() is not some(before) or before.readings[at] is none)
+  }
+
   var filled = written
   for at, tank in tanks {
     if not written.is_repeated[at] { continue }
@@ -280,6 +391,7 @@ fn with_repeats(written: Measurement, earlier: [Measurement], tanks: [Tank]) -> 
 // A tank that's `same` is only marked here, since the line that it repeats may be further down.
 fn measure(gauge: Gauge, tanks: [Tank], wells: [Well]) -> Measurement {
   claim if succeeds { result.at == gauge.at and follows_tables(result, tanks) }
+  claim if succeeds { result.as_written() == result }
 
   // Each reading goes to the tank that it names, and each well's hours to that well.
   claim if succeeds {
@@ -377,6 +489,10 @@ fn read_movements(lines: [Line], tanks: [Tank], measurements: [Measurement]) -> 
     every movement in result { fits_its_tank(movement, tanks) }
   }
 
+  claim if succeeds and is_in_order(measurements) {
+    every movement in result { is_in_plain_sight(movement, measurements) }
+  }
+
   var ticket_lines = Map<Text, Int>(), movement_lines = Map<Movement, Int>()
   for line in lines {
     on_line(line.number, () => {
@@ -445,6 +561,7 @@ fn movement_in(written: Entry, tanks: [Tank]) -> Movement? {
 
 fn check_movement(movement: Movement, tanks: [Tank], measurements: [Measurement]) {
   claim if succeeds { fits_its_tank(movement, tanks) }
+  claim if succeeds and is_in_order(measurements) { is_in_plain_sight(movement, measurements) }
 
   next = measurements.partition_point(measurement => measurement.at < movement.at)
   if next == 0 {
