@@ -74,8 +74,8 @@ Write `same` for a tank that you didn't read because nothing went in or out.
     tankbook gauge north=same south=12ft,3.25in
 
 That repeats both of the tank's depths from the measurement just before in time, which may itself say `same`. It's
-refused if there's no such measurement, or if that one left the tank out. Any or all of the tanks may be `same`. The word
-is in small letters, and stands for the whole reading.
+refused if there's no such measurement, or if that one left the tank out. Any or all of the tanks may be `same`. The
+word is in small letters, and stands for the whole reading.
 
 The line is saved with the word, so the book shows which days you really read the tape, and you can write it there by
 hand too. If you correct the earlier reading, or enter a forgotten measurement in between, each `same` after it follows.
@@ -83,10 +83,10 @@ hand too. If you correct the earlier reading, or enter a forgotten measurement i
 **A leak in a standing tank won't show until the tank is really read again.** All of it then shows in the interval that
 ends with that reading. To enter it as a known loss, date all of it in that interval, and not on the days of `same`.
 
-**Read the tape after oil goes in or out.** `same` is refused for a tank that had a transfer since the measurement before,
-because the oil that moved would count as production. A late transfer is refused too, until you replace that `same` with
-the tank's depths. A pickup or a known loss isn't refused. Its barrels count as production, and as an unexplained loss
-when the tank is next read, until you replace the first `same` after it.
+**Read the tape after oil goes in or out.** `same` is refused for a tank that had a transfer since the measurement
+before, because the oil that moved would count as production. A late transfer is refused too, until you replace that
+`same` with the tank's depths. A pickup or a known loss isn't refused. Its barrels count as production, and as an
+unexplained loss when the tank is next read, until you replace the first `same` after it.
 
 ## Known losses
 
@@ -178,7 +178,11 @@ Proved, from the point where the book's lines have been read:
 
 - Each ticket, transfer and loss goes into the record once, with its own time, tanks and barrels. Each reading, well
   test and number of hours goes to the tank or well that it names.
-- No ticket or known loss in the book is for more barrels than its tank holds.
+- A tank that's `same` has the depths, oil and water that it had at the measurement just before in time, which didn't
+  leave it out. It had no transfer in between.
+- However many times in a row a tank is `same`, production and the losses in those intervals are what they'd be if it
+  had been measured as empty throughout. With no pickup or known loss from it, it's neither short nor rising.
+ is for more barrels than its tank holds.
 - Opening stock plus production, less pickups and both kinds of loss, equals closing stock, for each interval and each
   total. An interval's stocks are the measured ones, and production is never negative.
 - Moving oil between two tanks and entering a transfer in that same interval never raises production, even if the amount
@@ -223,12 +227,12 @@ Proved, from the point where the book's lines have been read:
 - What's saved begins with all the text that was in the book. It ends with the new entry's line, and can be read as a
   book.
 
-Only tested: reading the entries and refusing other bad or repeated ones, the printed tables and their order, naming the
-tank that's short, the warnings about output and dates, that a sale changes no forecast, and saving through crashes,
-power cuts and runs at the same time. The report, with each well's barrels, is also compared with a simulated lease
-whose true production is known, and every figure of a statement with a plain model of its rules. Both are run on fifty
-years of entries. The forecast is compared with simulated tanks that fill steadily or by transfers, and with weeks that
-have switches of tanks, idle wells and wrong amounts on transfers.
+Only tested: reading the entries, accepting the good ones and refusing other bad or repeated ones, the printed tables
+and their order, naming the tank that's short, the warnings about output and dates, that a sale changes no forecast, and
+saving through crashes, power cuts and runs at the same time. The report, with each well's barrels, is also compared
+with a simulated lease whose true production is known, with and without `same`, and every figure of a statement with a
+plain model of its rules. Both are run on fifty years of entries. The forecast is compared with simulated tanks that
+fill steadily or by transfers, and with weeks that have switches of tanks, idle wells and wrong amounts on transfers.
 
 Checked on every run: measurements are in order of time, and in a total each interval opens with the stock that the
 one before closed with.

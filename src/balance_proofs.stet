@@ -1,5 +1,5 @@
-// What transfers do to an interval's balance, whatever else happened in it, and then the lemmas
-// about sums that `pool` and `settle` use.
+// What transfers and standing tanks do to an interval's balance, whatever else happened in it, and
+// then the lemmas about sums that `pool` and `settle` use.
 part of balance
 
 // Whether `moved` is `stock`, apart from oil that went from one of these tanks to the other.
@@ -163,6 +163,27 @@ spec fn moved_into_rest(movement: Movement, chosen: [Bool], tanks: Int) -> Int {
     } else {
       0
     })
+}
+
+// Production and the losses depend on how far each tank rose, and not on how much stood in it.
+pub proof fn only_rises_count(
+  opening: [Volume],
+  closing: [Volume],
+  other_opening: [Volume],
+  other_closing: [Volume],
+  movements: [Movement],
+) {
+  require opening.size == closing.size, movements.all(movement => movement.is_among(opening.size))
+  require other_opening.size == opening.size, other_closing.size == opening.size
+  require every tank in 0..opening.size {
+    closing[tank] - opening[tank] == other_closing[tank] - other_opening[tank]
+  }
+
+  spec one = settle(opening, closing, movements)
+  spec other = settle(other_opening, other_closing, movements)
+  claim one.production == other.production and one.unexplained_loss == other.unexplained_loss
+
+  prove gains(opening, closing, movements) == gains(other_opening, other_closing, movements)
 }
 
 // The chosen tanks' amounts, among the first few tanks.

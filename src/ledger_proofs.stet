@@ -45,6 +45,36 @@ pub proof fn late_ticket_corrects_its_interval(
   }
 }
 
+// In any interval that ends with a tank as `same`, production and the losses are what they'd be if
+// that tank were empty at both ends. `book.parse` claims that every book has its repeats.
+pub proof fn standing_tank_adds_nothing(lease: Book, at: Size, tank: Size) {
+  require book.has_its_repeats(lease.measurements), 0 < at < lease.measurements.size
+
+  spec earlier = lease.measurements[at - 1]
+  spec later = lease.measurements[at]
+
+  require later.is_repeated.get(tank) == true, tank < earlier.oil.size == later.oil.size
+  require lease.movements.all(each => each.is_among(later.oil.size))
+
+  spec movements = during(lease.movements, earlier.at, later.at)
+  spec opening = earlier.oil.with_item_at(tank, 0)
+  spec closing = later.oil.with_item_at(tank, 0)
+  claim if balance_between(earlier, later, lease.movements) returns found {
+    if balance.settle(opening, closing, movements) returns if_empty {
+      found.production == if_empty.production
+        and found.known_loss == if_empty.known_loss
+        and found.unexplained_loss == if_empty.unexplained_loss
+    }
+  }
+
+  // If no entry names the tank, it's neither short nor rising.
+  claim if movements.all(each => each.tank != tank and each.kind != :transfer(tank)) {
+    balance.written_gain_of(earlier.oil, later.oil, movements, tank) == 0
+  }
+
+  balance.only_rises_count(earlier.oil, later.oil, opening, closing, movements)
+}
+
 // The record is all that the report, the warnings and the months' barrels are worked out from.
 pub proof fn sales_change_no_interval(lease: Book, resold: Book) {
   require lease.tanks == resold.tanks, lease.wells == resold.wells
