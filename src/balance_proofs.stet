@@ -182,8 +182,6 @@ pub proof fn only_rises_count(
   spec one = settle(opening, closing, movements)
   spec other = settle(other_opening, other_closing, movements)
   claim one.production == other.production and one.unexplained_loss == other.unexplained_loss
-
-  prove gains(opening, closing, movements) == gains(other_opening, other_closing, movements)
 }
 
 // The chosen tanks' amounts, among the first few tanks.

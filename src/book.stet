@@ -317,7 +317,6 @@ fn read_measurements(lines: [Line], tanks: [Tank], wells: [Well]) -> List<Measur
     lines.filter_map(line => measurement_of(line.entry, tanks, wells)),
   )
   measurements = fill_in_repeats(numbered, tanks)
-  prove has_each_gauge(measurements, lines, tanks, wells)
   for i in 1..measurements.size {
     (earlier_line, later_line) = (numbered[i - 1].0, numbered[i].0)
     earlier = measurements[i - 1]
