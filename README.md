@@ -80,8 +80,10 @@ word is in small letters, and stands for the whole reading.
 The line is saved with the word, so the book shows which days you really read the tape, and you can write it there by
 hand too. If you correct the earlier reading, or enter a forgotten measurement in between, each `same` after it follows.
 
-**A leak in a standing tank won't show until the tank is really read again.** All of it then shows in the interval that
-ends with that reading. To enter it as a known loss, date all of it in that interval, and not on the days of `same`.
+**A leak in a standing tank won't show until the tank is really read again.** All of it then counts in the interval that
+ends with that reading. If the wells flowed into the tank in that interval, or it had a transfer, the leak may show only
+as lower production, so read it just before either. To enter the leak as a known loss, date all of it in that interval,
+and not on the days of `same`.
 
 **Read the tape after oil goes in or out.** `same` is refused for a tank that had a transfer since the measurement
 before, because the oil that moved would count as production. A late transfer is refused too, until you replace that
@@ -174,15 +176,17 @@ if the output was lost. Warnings don't change it. NOTES.md has the finer rules, 
 
 ## What's proved, and what's tested
 
-Proved, from the point where the book's lines have been read:
+The proofs start once the book's lines have been read, and end before the figures are printed.
+
+Proved of the record:
 
 - Each ticket, transfer and loss goes into the record once, with its own time, tanks and barrels. Each reading, well
   test and number of hours goes to the tank or well that it names.
-- A tank that's `same` has the depths, oil and water that it had at the measurement just before in time, which didn't
-  leave it out. It had no transfer in between.
-- However many times in a row a tank is `same`, production and the losses in those intervals are what they'd be if it
-  had been measured as empty throughout. With no pickup or known loss from it, it's neither short nor rising.
- is for more barrels than its tank holds.
+- No ticket or known loss in the book is for more barrels than its tank holds.
+- A tank that's `same` has the depths, oil and water that it had at the measurement just before in time, and no transfer
+  to or from it is entered in between.
+- A tank that's `same` adds nothing to production or to the losses, however many times in a row, unless a pickup or a
+  known loss from it is entered in those intervals. Those barrels do count as production.
 - Opening stock plus production, less pickups and both kinds of loss, equals closing stock, for each interval and each
   total. An interval's stocks are the measured ones, and production is never negative.
 - Moving oil between two tanks and entering a transfer in that same interval never raises production, even if the amount
@@ -192,26 +196,36 @@ Proved, from the point where the book's lines have been read:
   is production.
 - Each pickup between the first measurement and the last counts once. Its ticket changes the balance of the interval
   in which the pickup happened, by its barrels, and of no other.
-- Take any tank, or any tanks, that no transfer joined to the rest in an interval. Their shortfall is an unexplained
-  loss however much the rest rose, and their rise is production however much the rest lost.
-- A reading's oil is its own tank's barrels at the liquid's depth less those at the water's. A depth in the table gives
-  that row's barrels, one between rows follows a straight line to the nearest hundredth, and a deeper one never gives
-  fewer.
+- A tank's shortfall is an unexplained loss however much the other tanks rose, and its rise is production however much
+  they lost. Here tanks that transfers joined in that interval count as one tank.
+- A reading's oil is the barrels in its tank's table at the liquid's depth, less those at the water's. A depth in the
+  table gives that row's barrels, one between rows follows a straight line to the nearest hundredth, and a deeper one
+  never gives fewer. That each tank gets the table that you entered for it is only tested.
 - In each interval the wells' shares add up to production. Each is within a hundredth of a barrel of its exact share,
   by that well's own latest test and its own hours, and a well that didn't pump gets none. Production is left unshared
   only if a well with no test was given hours, or if no well could have made any.
+- What's saved begins with all the text that was in the book. It ends with the new entry's line, and can be read as a
+  book.
+
+Proved of the forecast:
+
 - A tank's room is what its last measurement and the entries since then leave, where no entry does more than empty it.
   So it's never more than the tank holds above its water.
-- At the rate that it's given, the forecast is never later than the tank would run over, and early by no more than a
+- At the rate that's chosen for a tank, its forecast is never later than it would run over, and early by no more than a
   minute and a hundredth of a barrel. A tank with no room is full now, with or without a rate, and a forecast of three
   days or less calls for a truck.
-- If the last interval took 20 hours or more, and a tank rose in it by over a barrel, that tank doesn't run over
-  before its forecast if it keeps on like that. Nor does one that rose by over a barrel in shorter intervals within the
-  last 20 hours, if it gains that much every 20 hours. The rise is reckoned with tickets, losses and transfers as they
-  were entered. Finding the water's part of that rise is only tested.
+- A tank that rose by over a barrel in the last day doesn't run over before its forecast, if it keeps on like that. The
+  last day is the last interval, if that took 20 hours or more. Otherwise it's the intervals that began in the last 20
+  hours, with their rise spread over 20 hours. The rise allows for tickets, losses and transfers as they were entered.
+  Finding the water's part of it is only tested.
 - A tank that transfers keep filling, as "The forecast" describes, doesn't run over before its forecast if it goes on
-  at that week's average measured rise. That rule makes no forecast later, and changes no other tank's. The rest of
-  choosing a rate is only tested.
+  at that week's average measured rise. That rule makes no forecast later, and changes no other tank's.
+
+**For any other tank, the choice of a rate is only tested, and "not filling" can be wrong.** That includes a tank that
+gains a barrel a day or less, and any tank after a day when the wells were off. REVIEWS.md has examples.
+
+Proved of sales and statements:
+
 - Each sale goes to the ticket that it names. No ticket has two, and no net is more than 5% above its gross. A sale's
   dollars are net times price, to the nearest cent with halves up.
 - Books that differ only in their sales have the same record, with the same production, losses and shares. The wells'
@@ -224,15 +238,19 @@ Proved, from the point where the book's lines have been read:
 - A row's pickups, losses and dollars are each within a hundredth of its exact proportion. Which rows get the odd
   hundredths is only tested.
 - A statement's tickets, buyers and wells add up to the same barrels and cents, and each buyer has just its own tickets.
-- What's saved begins with all the text that was in the book. It ends with the new entry's line, and can be read as a
-  book.
 
-Only tested: reading the entries, accepting the good ones and refusing other bad or repeated ones, the printed tables
-and their order, naming the tank that's short, the warnings about output and dates, that a sale changes no forecast, and
-saving through crashes, power cuts and runs at the same time. The report, with each well's barrels, is also compared
-with a simulated lease whose true production is known, with and without `same`, and every figure of a statement with a
-plain model of its rules. Both are run on fifty years of entries. The forecast is compared with simulated tanks that
-fill steadily or by transfers, and with weeks that have switches of tanks, idle wells and wrong amounts on transfers.
+Only tested:
+
+- Reading the command line and the entries, accepting the good ones, and refusing other bad or repeated ones.
+- Finding which date and month a time falls in, and which intervals a report's dates cover.
+- The printed tables and their order, naming the tank that's short, and the warnings about output and dates.
+- That a sale changes no forecast.
+- Saving through crashes, power cuts and runs at the same time.
+
+The tests also compare the report, with each well's barrels, with a simulated lease whose true production is known, with
+and without `same`, and every figure of a statement with a plain model of its rules. A report and a statement are run on
+fifty years of entries. The forecast is compared with simulated tanks that fill steadily or by transfers, and with weeks
+that have switches of tanks, idle wells and wrong amounts on transfers.
 
 Checked on every run: measurements are in order of time, and in a total each interval opens with the stock that the
 one before closed with.
