@@ -75,3 +75,99 @@ These follow README.md or NOTES.md, but can hurt. The worst is first.
 
 The other gaps that README.md and NOTES.md name behaved as they say: a transfer that nobody entered, a well with no
 test, a long leak entered as one loss, and a month that isn't measured on its first day.
+
+## 2027-01-08, second review, at c2c12d1
+
+Three bugs, in the warnings and the forecast. This review looked where the one above didn't, and doesn't repeat its list.
+
+Tried, on the built program:
+- The warnings of falling output and weak wells. They matched NOTES.md in 1,000 random books that were measured at the
+  same minute every day. Then uneven times, weekly measurements, long gaps, breakdowns and a slow decline.
+- Water that leaves with a load, and wells that start or retire within an interval.
+- Odd and repeated options, 6,000 books with damaged numbers and text, and tables of 1,920 rows. Nothing panicked or
+  was slow.
+- 300 entries killed at random moments, and a save that hit a limit on the file's size. The book was always whole, and
+  had every entry that was reported as saved.
+
+All the cases below begin with the same two lines as above, so an inch is a barrel.
+
+### Bug 1: measuring a minute early turns a 39% fall into "No sign of falling output"
+
+The tank is measured weekly. It gains 28 barrels in each of four weeks, and then 17.
+
+    gauge 2026-12-03T07:00 south=10in,0in
+    gauge 2026-12-10T07:00 south=38in,0in
+    gauge 2026-12-17T07:00 south=66in,0in
+    gauge 2026-12-24T07:00 south=94in,0in
+    gauge 2026-12-31T07:00 south=122in,0in
+    gauge 2027-01-07T06:59 south=139in,0in
+
+**Right answer:** "Output is down 39%, from 4.00 to 2.43 barrels a day", as it prints if the last time is 07:00.
+NOTES.md says that output is falling if the last 7 days' rate is 20% or more below that of the 28 before.
+
+**What `tankbook` printed:** "No sign of falling output." With a tested well, the warning about its share goes too.
+
+Daily books have it as well. With a two-week holiday and then six daily measurements, a fall from 12 a day to 7 in
+those six days gave "No sign". With times that vary by up to half an hour, a fall that lasted the last 7 days was missed
+this often:
+
+| Measured     | Fall | Missed, of 200 books |
+|--------------|------|----------------------|
+| Weekly       | 35%  | 108                  |
+| Every 3 days | 25%  | 200                  |
+| Daily        | 22%  | 88                   |
+| Daily        | 30%  | 0                    |
+
+### Bug 2: an idle month before the last week cancels the truck for a nearly full tank
+
+The wells are shut in for January, and nobody measures. They then make 12 barrels a day for five days, and are off for
+one. Measuring on each of the five days doesn't help.
+
+    gauge 2999-01-01T07:00 south=110in,0in
+    gauge 2999-02-01T07:00 south=110in,0in
+    gauge 2999-02-06T07:00 south=170in,0in
+    gauge 2999-02-07T07:00 south=170in,0in
+
+**Right answer:** full "in 1.1 days", with "Call a truck!". NOTES.md says that the forecast goes by the last day's rate
+or the last week's, whichever is faster. The last week made 60 barrels, and there's room for 10. The program gives that
+answer once `gauge 2999-01-31T07:00 south=same` is added, though that line tells it nothing new.
+
+**What `tankbook` printed,** where the date counts from the day of the run:
+
+    south  14ft2in  170.00   0.00  10.00  in 6.1 days, on 2027-01-14
+
+Unlike the first review's bug, this takes only one tank, and no wobble.
+
+### Bug 3: a loss of just over a barrel silences the warning that the wells made nothing
+
+The well breaks down. The liquid stays at 112 inches, and the water line reads 1.25 inches higher.
+
+    well smith
+    test 2026-10-01T07:00 smith 12
+    gauge 2027-01-05T07:00 south=100in,4in
+    gauge 2027-01-06T07:00 south=112in,4in
+    gauge 2027-01-07T07:00 south=112in,5.25in
+
+**Right answer:** "The last interval made 0.00 barrels, where the tests and hours suggest 12.00. Check the wells, and
+look for a leak", as it prints with the water at 4in or 5in. NOTES.md says that a last interval that made under half is
+pointed out. Its line "Rates leave out any interval…" may be meant to cover this, but it speaks only of rates.
+
+**What `tankbook` printed:** "south is 1.25 short", and "No sign of falling output." Nothing mentions the 12 barrels
+that never came.
+
+### For the owner to decide
+
+These follow README.md or NOTES.md, but can hurt. The worst is first.
+
+1. **A test counts for all of its interval, even when it starts or retires a well.** Two wells of 12 a day made 156
+   barrels in a week. Jones was given its 144 hours, and a test of 0 an hour before the measurement. It got 0.00 where
+   it made 72, and smith got all 156, which statements then pay by. A new well that's first tested in a week's last hour
+   gets a whole week's share. Measuring just before such a test avoids both.
+2. **Water that leaves with a load counts as oil produced,** despite rule 4. North goes from `170in,10in` to `2in,2in`
+   with no flow, and its ticket is for all 168 that left, as NOTES.md asks. That gives 8.00 produced. The book can't
+   tell this from draining 8 of water while 8 of oil flows in. Should a ticket's barrels leave out bottom water?
+3. **A steady decline is never reported, unless the wells are tested again.** Output that halved over 180 days gave "No
+   sign of falling output" on every day from the 14th to the last.
+4. **A ticket with the same minute as the measurement taken before loading counts before it.** A load of 160 gave 172.00
+   produced on a day that made 12, and an unexplained loss of 148.00 on the next. Should that be pointed out?
+5. **A retired well goes on pumping in the report.** After its test of 0, jones gained 24 "Hours pumped" a day.
