@@ -818,3 +818,70 @@ test "the help shows same" with scenarios {
   arguments = each("--help", "gauge --help")
   with_book("", () => { expect output(arguments).contains("south=same") })
 }
+
+test "a late ticket from a same tank corrects each interval up to its next reading" with scenarios {
+  written = """
+    tank north 15ft=180
+    tank big 15ft=18000
+    gauge 2026-01-01T07:00 north=170in,4in big=1in,0in
+    gauge 2026-01-02T07:00 north=same big=1.12in,0in
+    gauge 2026-01-03T07:00 north=same big=1.24in,0in
+    gauge 2999-01-04T07:00 north=10in,4in big=1.36in,0in
+    """
+  with_book(written, () => {
+    expect output("ticket 1 north 160 --at 2026-01-01T12:00") == """
+      Saved as line 7: ticket 2026-01-01T12:00 1 north 160
+      Corrected 2026-01-01T07:00 to 2026-01-02T07:00: produced 12.00 (was 12.00), unexplained loss 0.00 (was 0.00).
+      Corrected 2026-01-02T07:00 to 2026-01-03T07:00: produced 12.00 (was 12.00), unexplained loss 0.00 (was 0.00).
+      Corrected 2026-01-03T07:00 to 2999-01-04T07:00: produced 12.00 (was 12.00), unexplained loss 0.00 (was 160.00).
+
+      An entry is dated 2999-01-04T07:00, which is in the future. Don't rely on these figures until it or the clock is corrected.
+
+      Measured 2999-01-04T07:00
+      Tank   Depth         Oil  Water      Room  Full
+      north  0ft10in      6.00   4.00    170.00  not filling
+      big    0ft1.36in  136.00   0.00  17864.00  in over a year
+
+      No unexplained losses.
+      No sign of falling output.
+
+      """
+  })
+}
+
+test "a same tank loses what was taken from it, and only an excess is production" with scenarios {
+  written = """
+    tank north 15ft=180
+    tank east 15ft=180
+    tank big 15ft=18000
+    gauge 2999-01-01T07:00 north=170in,4in east=52in,2in big=1in,0in
+    ticket 2999-01-01T12:00 1 east 51.5
+    gauge 2999-01-02T07:00 north=same east=same big=1.12in,0in
+    ticket 2999-01-02T12:00 2 north 160
+    gauge 2999-01-03T07:00 north=same east=same big=1.24in,0in
+    loss 2999-01-04T07:00 north 0.5
+    gauge 2999-01-04T07:00 north=same east=same big=1.36in,0in
+    """
+  with_book(written, () => {
+    expect output("report") == """
+      Barrels of oil since 2999-01-01T07:00
+      Measured          Opening  Produced  Picked up  Known loss  Unexplained  Closing
+      2999-01-02T07:00   316.00     13.50      51.50        0.00         0.00   278.00
+      2999-01-03T07:00   278.00     12.00     160.00        0.00         0.00   130.00
+      2999-01-04T07:00   130.00     12.00       0.00        0.50         0.00   141.50
+      Total              316.00     37.50     211.50        0.50         0.00   141.50
+
+      An entry is dated 2999-01-04T07:00, which is in the future. Don't rely on these figures until it or the clock is corrected.
+
+      Measured 2999-01-04T07:00
+      Tank   Depth         Oil  Water      Room  Full
+      north  not read     5.50   4.00    170.50  not filling
+      east   not read     0.00   2.00    178.00  not filling
+      big    0ft1.36in  136.00   0.00  17864.00  in over a year
+
+      No unexplained losses.
+      No sign of falling output.
+
+      """
+  })
+}
