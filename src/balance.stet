@@ -22,7 +22,7 @@ pub type Balance {
   claim @opening >= 0 and @picked_up >= 0 and @known_loss >= 0 and @closing >= 0
 
 // What the movement took off the lease from this tank. A transfer takes nothing off the lease.
-spec fn Movement.removed_from(self, tank: Int) -> Int {
+pub spec fn Movement.removed_from(self, tank: Int) -> Int {
   if @tank == tank and @kind is not :transfer(_) { @barrels.units } else { 0 }
 }
 

@@ -165,22 +165,27 @@ spec fn moved_into_rest(movement: Movement, chosen: [Bool], tanks: Int) -> Int {
     })
 }
 
-// Production and the losses depend on how far each tank rose, and not on how much stood in it.
-pub proof fn only_rises_count(
+// Production and the unexplained loss depend on the transfers and on what each tank gained, and not
+// on how much stood in it or was taken from it.
+pub proof fn only_gains_count(
   opening: [Volume],
   closing: [Volume],
+  movements: [Movement],
   other_opening: [Volume],
   other_closing: [Volume],
-  movements: [Movement],
+  other_movements: [Movement],
 ) {
   require opening.size == closing.size, movements.all(movement => movement.is_among(opening.size))
   require other_opening.size == opening.size, other_closing.size == opening.size
+  require every each in other_movements { movements.has(each) }
+  require every each in movements { each.kind is not :transfer(_) or other_movements.has(each) }
   require every tank in 0..opening.size {
-    closing[tank] - opening[tank] == other_closing[tank] - other_opening[tank]
+    gain_of(opening, closing, movements, tank)
+      == gain_of(other_opening, other_closing, other_movements, tank)
   }
 
   spec one = settle(opening, closing, movements)
-  spec other = settle(other_opening, other_closing, movements)
+  spec other = settle(other_opening, other_closing, other_movements)
   claim one.production == other.production and one.unexplained_loss == other.unexplained_loss
 }
 

@@ -45,8 +45,9 @@ pub proof fn late_ticket_corrects_its_interval(
   }
 }
 
-// In any interval that ends with a tank as `same`, production and the losses are what they'd be if
-// that tank were empty at both ends. `book.parse` claims that every book has its repeats.
+// In any interval that ends with a tank as `same`, production and the unexplained loss are what
+// they'd be if that tank were empty and nothing had been taken from it, so long as it had the oil
+// that was taken. `book.parse` claims that every book has its repeats.
 pub proof fn standing_tank_adds_nothing(lease: Book, at: Size, tank: Size) {
   require book.has_its_repeats(lease.measurements), 0 < at < lease.measurements.size
 
@@ -57,22 +58,30 @@ pub proof fn standing_tank_adds_nothing(lease: Book, at: Size, tank: Size) {
   require lease.movements.all(each => each.is_among(later.oil.size))
 
   spec movements = during(lease.movements, earlier.at, later.at)
+  spec excess = max(movements.sum(each => each.removed_from(tank)) - earlier.oil[tank].units, 0)
   spec opening = earlier.oil.with_item_at(tank, 0)
   spec closing = later.oil.with_item_at(tank, 0)
-  claim if balance_between(earlier, later, lease.movements) returns found {
-    if balance.settle(opening, closing, movements) returns if_empty {
+  spec others = movements.filter(each => each.removed_from(tank) == 0)
+  claim if excess == 0 and balance_between(earlier, later, lease.movements) returns found {
+    if balance.settle(opening, closing, others) returns if_empty {
       found.production == if_empty.production
-        and found.known_loss == if_empty.known_loss
         and found.unexplained_loss == if_empty.unexplained_loss
+        and found.picked_up.units == balance.total_of(movements, :pickup)
+        and found.known_loss.units == balance.total_of(movements, :known_loss)
     }
   }
+
+  // The tank is never short, and gains only what was taken beyond the oil that it had.
+  claim balance.gain_of(earlier.oil, later.oil, movements, tank) == excess
 
   // If no entry names the tank, it's neither short nor rising.
   claim if movements.all(each => each.tank != tank and each.kind != :transfer(tank)) {
     balance.written_gain_of(earlier.oil, later.oil, movements, tank) == 0
   }
 
-  balance.only_rises_count(earlier.oil, later.oil, opening, closing, movements)
+  if excess == 0 {
+    balance.only_gains_count(earlier.oil, later.oil, movements, opening, closing, others)
+  }
 }
 
 // The record is all that the report, the warnings and the months' barrels are worked out from.

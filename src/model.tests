@@ -50,9 +50,12 @@ data Truth {
 
 data TrueWell { per_hour: Int, is_tested: Bool = false, flows_to: Tank? }
 
+// What a tank holds going by its last measurement, and its tickets and spills since.
+data Held { oil: Int, water: Int }
+
 type Lease {
   writes_same: Bool,
-  repeatable: Map<Tank, Text> = Map(),  // each tank's last depths, unless it's had a transfer since
+  on_paper: Map<Tank, Held> = Map(),  // for each tank that's had no transfer since it was measured
   oil: List<Int> = [5000, 12_345, 0, 30_000, 700],
   water: List<Int> = [300, 0, 0, 0, 0],
   wells: List<TrueWell> = [
@@ -92,11 +95,17 @@ fn Lease.draw(edit self, tank: Tank, wanted: Int) -> Int {
   drawn
 }
 
+fn Lease.draw_openly(edit self, tank: Tank, wanted: Int) -> Int {
+  drawn = @draw(tank, wanted)
+  if edit @on_paper.get(tank) is some(held) { held.oil -= drawn }
+  drawn
+}
+
 fn Lease.transfer(edit self, from: Tank, to: Tank, moved: Int, written: Int) {
   if from == to { return }
   drawn = @draw(from, moved)
   @oil[Int(to)] += drawn
-  @repeatable.retain((tank, _) => tank != from and tank != to)
+  @on_paper.retain((tank, _) => tank != from and tank != to)
   @lines.push("transfer {@now()} {from} {to} {decimal(written)}")
 }
 
@@ -108,11 +117,10 @@ fn Lease.write_test(edit self, name: WellName) {
 // The family leaves out a well's hours whenever the book would assume them.
 fn Lease.write_gauge(edit self) {
   readings = Tank.all.map(tank => {
-    water = @water[Int(tank)]
-    depths = "{tank.depth_of(@oil[Int(tank)] + water)},{tank.depth_of(water)}"
-    if @writes_same and @repeatable.get(tank) == depths { return "{tank}=same" }
-    @repeatable[tank] = depths
-    "{tank}={depths}"
+    held = Held { oil: @oil[Int(tank)], water: @water[Int(tank)] }
+    if @writes_same and @on_paper.get(tank) == held { return "{tank}=same" }
+    @on_paper[tank] = held
+    "{tank}={tank.depth_of(held.oil + held.water)},{tank.depth_of(held.water)}"
   })
 
   hours = WellName.all.filter_map(name => {
@@ -163,12 +171,12 @@ fn Lease.act(edit self, step: Step) {
     :add_water(tank, amount) => @water[Int(tank)] += amount
     :drain_water(tank) => @water[Int(tank)] = 0
     :pick_up(tank, amount) => {
-      drawn = @draw(tank, amount)
+      drawn = @draw_openly(tank, amount)
       @truth.picked_up += drawn
       @lines.push("ticket {@now()} {@hour} {tank} {decimal(drawn)}")
     }
     :spill(tank, amount) => {
-      drawn = @draw(tank, amount)
+      drawn = @draw_openly(tank, amount)
       @truth.spilled += drawn
       @lines.push("loss {@now()} {tank} {decimal(drawn)}")
     }
@@ -210,7 +218,7 @@ test "the report finds what really happened, in whatever order it was entered" (
   check_report(steps, seed)
 }
 
-test "the report is still true if the tanks that didn't change are written as same" (
+test "the report is still true if tanks that changed only by tickets and spills are written as same" (
   steps: Steps,
   seed: u64,
 ) {
