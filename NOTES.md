@@ -2,12 +2,7 @@
 
 ## Open questions for the owner
 
-1. **May a tank be `same` in an interval in which it had a transfer?** The ticket lets any tank be `same`. But if 20
-   barrels go from north to south and north is `same`, south's rise counts as production, against rule 2. So that's
-   refused, and the tank needs its depths for that one measurement.
-2. **Should a pickup or a known loss from a tank that's `same` be refused too?** It's accepted, since the ticket sets no
-   such limit and a late ticket has to count (rule 3). Just as if the depths had been typed again, its barrels count as
-   production, and show as an unexplained loss when the tank is next read, until that `same` is replaced with depths.
+None.
 
 ## What must always hold
 
@@ -37,6 +32,8 @@
 14. A sale is of a ticket in the book, which has no other sale, and its net is at most 105% of that ticket's barrels.
 15. A tank that just stands adds nothing to production or to the losses, however many days in a row it's entered as
     `same`.
+16. A pickup or known loss from a `same` tank that had that much oil adds nothing to production or unexplained losses,
+    and counts once, in its own interval.
 
 ## Other rules that a user would notice
 
@@ -49,8 +46,8 @@ Entries
   be moved from or to it in an interval that lacks either of its readings.
 - A transfer is refused if either of its tanks is `same` at the end of its interval, whatever the amount, and so is a
   `same` that's entered after such a transfer. A `same` at the start of the interval is fine.
-- A forgotten measurement that changes what a `same` repeats prints a "Corrected" line for each interval whose stocks
-  changed, even if its production and loss didn't.
+- A forgotten measurement, ticket or loss that changes what a `same` holds prints a "Corrected" line for each interval
+  whose stocks changed, even if its production and loss didn't.
 - A ticket number is used once, whoever the buyer. For a load from two tanks, enter 4471-a and 4471-b.
 - A ticket's barrels are gross: all that left the tank. If net barrels are entered, the buyer's deductions show as small
   losses.

@@ -69,26 +69,28 @@ The report begins:
 
 ## A tank that's just standing
 
-Write `same` for a tank that you didn't read because nothing went in or out.
+Write `same` for a tank that you didn't read because nothing went in, and nothing left but pickups and known losses.
 
     tankbook gauge north=same south=12ft,3.25in
 
-That repeats both of the tank's depths from the measurement just before in time, which may itself say `same`. It's
-refused if there's no such measurement, or if that one left the tank out. Any or all of the tanks may be `same`. The
-word is in small letters, and stands for the whole reading.
+That gives the tank the water of the measurement just before in time, which may itself say `same`, and that
+measurement's oil less the pickups and known losses since. The oil never goes below 0, and anything that was taken beyond
+it counts as production. The status shows the depth as "not read" while the oil differs from the last real reading.
+
+`same` is refused if there's no measurement before, or if that one left the tank out. Any or all of the tanks may be
+`same`. The word is in small letters, and stands for the whole reading.
 
 The line is saved with the word, so the book shows which days you really read the tape, and you can write it there by
 hand too. If you correct the earlier reading, or enter a forgotten measurement in between, each `same` after it follows.
+A late ticket or loss also corrects the later intervals, up to the tank's next real reading.
 
 **A leak in a standing tank won't show until the tank is really read again.** All of it then counts in the interval that
 ends with that reading. If the wells flowed into the tank in that interval, or it had a transfer, the leak may show only
-as lower production, so read it just before either. To enter the leak as a known loss, date all of it in that interval,
-and not on the days of `same`.
+as lower production, so read it just before either. You can enter the leak as a known loss on the days of `same`.
 
-**Read the tape after oil goes in or out.** `same` is refused for a tank that had a transfer since the measurement
-before, because the oil that moved would count as production. A late transfer is refused too, until you replace that
-`same` with the tank's depths. A pickup or a known loss isn't refused. Its barrels count as production, and as an
-unexplained loss when the tank is next read, until you replace the first `same` after it.
+**Read the tape after oil goes in, or after a transfer.** `same` is refused for a tank that had a transfer since the
+measurement before, because the oil that moved would count as production. A late transfer is refused too, until you
+replace that `same` with the tank's depths.
 
 ## Known losses
 
@@ -183,19 +185,19 @@ Proved of the record:
 - Each ticket, transfer and loss goes into the record once, with its own time, tanks and barrels. Each reading, well
   test and number of hours goes to the tank or well that it names.
 - No ticket or known loss in the book is for more barrels than its tank holds.
-- A tank that's `same` has the depths, oil and water that it had at the measurement just before in time, and no transfer
-  to or from it is entered in between.
-- A tank that's `same` adds nothing to production or to the losses, however many times in a row, unless a pickup or a
-  known loss from it is entered in those intervals. Those barrels do count as production.
+- A tank that's `same` has the water that it had at the measurement just before in time, and that oil less the pickups
+  and known losses in between, but never below 0. No transfer to or from it is entered in between.
+- A tank that's `same` adds nothing to production or to the unexplained losses, however many times in a row. Nor do its
+  pickups and known losses, if it had that much oil, and they count in their own interval.
 - Opening stock plus production, less pickups and both kinds of loss, equals closing stock, for each interval and each
-  total. An interval's stocks are the measured ones, and production is never negative.
+  total. An interval's stocks are the measured ones, or what `same` gives, and production is never negative.
 - Moving oil between two tanks and entering a transfer in that same interval never raises production, even if the amount
   entered is wrong. It lowers production by no more than the oil that had gone missing. If none had, it changes no
   figure of the balance.
 - If no tank is short once the transfers are counted as written, no loss is reported, and all that the tanks gained
   is production.
-- Each pickup between the first measurement and the last counts once. Its ticket changes the balance of the interval
-  in which the pickup happened, by its barrels, and of no other.
+- Each pickup between the first measurement and the last counts once. Given the same stocks, its ticket changes the
+  balance of the interval in which the pickup happened, by its barrels, and of no other.
 - A tank's shortfall is an unexplained loss however much the other tanks rose, and its rise is production however much
   they lost. Here tanks that transfers joined in that interval count as one tank.
 - A reading's oil is the barrels in its tank's table at the liquid's depth, less those at the water's. A depth in the

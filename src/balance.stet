@@ -40,6 +40,15 @@ fn total(movements: [Movement], kind: Kind) -> Barrels {
   movements.sum(movement => if movement.kind == kind { Barrels(movement.barrels) } else { 0 })
 }
 
+// The tank's pickups and known losses.
+pub fn taken_from(tank: Size, movements: [Movement]) -> Barrels {
+  claim result.units == movements.sum(each => each.removed_from(tank))
+
+  movements
+    .filter(each => each.tank == tank and each.kind is not :transfer(_))
+    .sum(each => Barrels(each.barrels))
+}
+
 // The rise in a tank, counting what was picked up or known to be lost, but no transfers.
 pub spec fn gain_of(opening: [Volume], closing: [Volume], movements: [Movement], tank: Int) -> Int {
   if not 0 <= tank < min(opening.size, closing.size) { return 0 }

@@ -187,6 +187,11 @@ pub proof fn only_gains_count(
   spec one = settle(opening, closing, movements)
   spec other = settle(other_opening, other_closing, other_movements)
   claim one.production == other.production and one.unexplained_loss == other.unexplained_loss
+
+  if gains(opening, closing, movements) returns tank_gains
+      and gains(other_opening, other_closing, other_movements) returns other_gains {
+    prove tank_gains == other_gains
+  }
 }
 
 // The chosen tanks' amounts, among the first few tanks.

@@ -9,7 +9,8 @@ import ./wells { Well, WellTest }
 
 pub data Tank { name: Text, tank_table: TankTable }
 
-// A tank that was left out has no reading, and holds nothing.
+// A tank that was left out has no reading, and holds nothing. One that's `same` has its last real
+// reading, and less oil than that shows if any has been taken since.
 pub data Measurement {
   at: Time,
   readings: List<Reading?>,  // for each tank, as are is_repeated, oil and water
@@ -44,7 +45,8 @@ pub data BadLine { number: Int, reason: Text }
 
 data Line { number: Int, entry: Entry }
 
-// Whether each tank's oil and water are what its own table gives for its reading.
+// Whether each tank's water is what its own table gives for its reading. So is its oil, or for a
+// tank that's `same`, no more than that.
 spec fn follows_tables(measurement: Measurement, tanks: [Tank]) -> Bool {
   measurement.readings.size == tanks.size
     and measurement.is_repeated.size == tanks.size
@@ -53,31 +55,36 @@ spec fn follows_tables(measurement: Measurement, tanks: [Tank]) -> Bool {
     and every at, tank in tanks {
       match measurement.readings[at] {
         some(reading) => tank.tank_table.contents(reading) is some(held)
-          and held.oil == measurement.oil[at]
+          and held.oil >= measurement.oil[at]
+          and (held.oil == measurement.oil[at] or measurement.is_repeated[at])
           and held.water == measurement.water[at]
         none => measurement.oil[at] == 0 and measurement.water[at] == 0
       }
     }
 }
 
-// Whether each tank that's `same` has the reading, the oil and the water that it had before.
-spec fn Measurement.repeats(self, before: Measurement) -> Bool {
+// Whether each tank that's `same` has the reading and the water that it had before, and what the
+// interval's pickups and known losses left of its oil.
+spec fn Measurement.repeats(self, before: Measurement, movements: [Movement]) -> Bool {
   every tank, is_repeated in @is_repeated {
     if is_repeated {
+      taken = ledger.during(movements, before.at, @at).sum(each => each.removed_from(tank))
       before.readings.get(tank) is some(some(_))
         and @readings.get(tank) == before.readings.get(tank)
-        and @oil.get(tank) == before.oil.get(tank)
+        and before.oil.get(tank) is some(had)
+        and @oil.get(tank) is some(left)
+        and left.units == max(had.units - taken, 0)
         and @water.get(tank) == before.water.get(tank)
     }
   }
 }
 
-pub spec fn has_its_repeats(measurements: [Measurement]) -> Bool {
+pub spec fn has_its_repeats(measurements: [Measurement], movements: [Movement]) -> Bool {
   every i, measurement in measurements {
     if i == 0 {
       not measurement.is_repeated.has(true)
     } else {
-      measurement.repeats(measurements[i - 1])
+      measurement.repeats(measurements[i - 1], movements)
     }
   }
 }
@@ -117,7 +124,7 @@ pub fn parse(text: Str) -> Book {
       and has_each_gauge(result.measurements, lines, result.tanks, result.wells)
   }
 
-  claim if succeeds { has_its_repeats(result.measurements) }
+  claim if succeeds { has_its_repeats(result.measurements, result.movements) }
 
   // No transfer is hidden by a `same`, where its oil would become production.
   claim if succeeds {
@@ -295,7 +302,7 @@ fn read_measurements(lines: [Line], tanks: [Tank], wells: [Well]) -> List<Measur
   }
 
   claim if succeeds { has_each_gauge(result, lines, tanks, wells) }
-  claim if succeeds { has_its_repeats(result) }
+  claim if succeeds { has_its_repeats(result, movements_of(lines, tanks)) }
 
   var numbered = List<(Int, Measurement)>()
   for done, line in lines {
@@ -316,7 +323,10 @@ fn read_measurements(lines: [Line], tanks: [Tank], wells: [Well]) -> List<Measur
     numbered.map(((_, written)) => written),
     lines.filter_map(line => measurement_of(line.entry, tanks, wells)),
   )
-  measurements = fill_in_repeats(numbered, tanks)
+
+  // These can't be checked without the measurements, so `read_movements` refuses a wrong one later.
+  unchecked = lines.filter_map(line => movement_in(line.entry, tanks) catch _ { none })
+  measurements = fill_in_repeats(numbered, tanks, unchecked)
   for i in 1..measurements.size {
     (earlier_line, later_line) = (numbered[i - 1].0, numbered[i].0)
     earlier = measurements[i - 1]
@@ -329,7 +339,11 @@ fn read_measurements(lines: [Line], tanks: [Tank], wells: [Well]) -> List<Measur
 }
 
 // Takes the measurements in order of time, each with the number of its line.
-fn fill_in_repeats(numbered: [(Int, Measurement)], tanks: [Tank]) -> List<Measurement> {
+fn fill_in_repeats(
+  numbered: [(Int, Measurement)],
+  tanks: [Tank],
+  movements: [Movement],
+) -> List<Measurement> {
   proved require every (_, written) in numbered {
     follows_tables(written, tanks) and written.as_written() == written
   }
@@ -342,36 +356,43 @@ fn fill_in_repeats(numbered: [(Int, Measurement)], tanks: [Tank]) -> List<Measur
     result.map(each => each.as_written()) == numbered.map(((_, written)) => written)
   }
 
-  claim if succeeds { has_its_repeats(result) }
+  claim if succeeds { has_its_repeats(result, movements) }
 
   var filled = List<Measurement>()
   for done, (number, written) in numbered {
-    invariant filled.size == done and has_its_repeats(filled)
+    invariant filled.size == done and has_its_repeats(filled, movements)
     invariant every i, each in filled {
       follows_tables(each, tanks) and each.as_written() == numbered[i].1
     }
 
-    measurement = on_line(number, () => with_repeats(written, filled, tanks))
+    measurement = on_line(number, () => with_repeats(written, filled, tanks, movements))
     filled.push(measurement)
   }
 
   filled
 }
 
-fn with_repeats(written: Measurement, earlier: [Measurement], tanks: [Tank]) -> Measurement {
+fn with_repeats(
+  written: Measurement,
+  earlier: [Measurement],
+  tanks: [Tank],
+  movements: [Movement],
+) -> Measurement {
   proved require follows_tables(written, tanks),
     every each in earlier { follows_tables(each, tanks) }
   claim if succeeds {
     follows_tables(result, tanks) and result.as_written() == written.as_written()
   }
 
-  claim if succeeds and earlier.last() is some(before) { result.repeats(before) }
+  claim if succeeds and earlier.last() is some(before) { result.repeats(before, movements) }
 
   // It's refused just when there's nothing to repeat.
   claim fails == any at, is_repeated in written.is_repeated {
     is_repeated and (earlier.last() is not some(before) or before.readings[at] is none)
   }
 
+  if not written.is_repeated.has(true) { return written }
+  since = ledger.movements_between(movements, (earlier.last() else written).at, written.at)
   var filled = written
   for at, tank in tanks {
     if not written.is_repeated[at] { continue }
@@ -380,7 +401,7 @@ fn with_repeats(written: Measurement, earlier: [Measurement], tanks: [Tank]) -> 
     }
 
     filled.readings[at] = before.readings[at]
-    filled.oil[at] = before.oil[at]
+    filled.oil[at] = max(before.oil[at] - balance.taken_from(at, since), 0)
     filled.water[at] = before.water[at]
   }
 

@@ -150,6 +150,18 @@ test "a tank whose oil was repeated still has to be measured" {
     == "5: tank north has oil at 2027-01-02T07:00, so it must be measured at 2027-01-03T07:00 too"
 }
 
+test "a same tank may be left out once its oil has all been taken" {
+  rest = "\ngauge 2027-01-02T07:00 north=same\ngauge 2027-01-03T07:00 south=0in,0in"
+  expect problem("ticket 2027-01-01T08:00 1 north {each(56, 60)}" + rest) == "none"
+  expect problem("ticket 2027-01-01T08:00 1 north 55.99" + rest)
+    .starts_with("6: tank north has oil")
+}
+
+test "a ticket that names no tank is still refused beside a same" {
+  expect problem("ticket 2027-01-01T08:00 1 east 9\ngauge 2027-01-02T07:00 north=same")
+    == "4: there's no tank named east"
+}
+
 test "same can't hide either end of a transfer" {
   moved = """
     tank spare 10ft=120

@@ -40,10 +40,9 @@ test "what left a standing tank shows only when the tank is really read" {
   before = outcomes("")
   expect outcomes(standing) == "{before} 0.00/0.00 0.00/0.00 0.00/3.00"
 
-  // An entry explains that only if it's in the interval that ends with the real reading.
+  // An entry explains that in any interval since the real reading before.
   (kind, rest) = each(("loss", "north 3"), ("ticket", "1 north 3"))
-  expect outcomes(standing + "{kind} 2027-01-06T12:00 {rest}")
+  at = each("04T07:01", "05T07:00", "05T12:00", "06T12:00")
+  expect outcomes(standing + "{kind} 2027-01-{at} {rest}")
     == "{before} 0.00/0.00 0.00/0.00 0.00/0.00"
-  expect outcomes(standing + "{kind} 2027-01-05T12:00 {rest}")
-    == "{before} 0.00/0.00 3.00/0.00 0.00/3.00"
 }

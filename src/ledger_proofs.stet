@@ -1,7 +1,7 @@
 // Which interval a pickup counts in, and what an interval shows of each tank's rise.
 part of ledger
 
-spec fn during(movements: [Movement], start: Time, end: Time) -> [Movement] {
+pub spec fn during(movements: [Movement], start: Time, end: Time) -> [Movement] {
   movements.filter(each => start.minutes < each.at.minutes <= end.minutes)
 }
 
@@ -20,8 +20,9 @@ proof fn pickups_add_up(movements: [Movement], start: Time, middle: Time, end: T
     == pickups_between(movements, start, middle) + pickups_between(movements, middle, end)
 }
 
-// A ticket, wherever it stands in the book, changes only the interval in which the pickup happened.
-// There its barrels go to cancel an unexplained loss or to add to production.
+// Given the stocks, a ticket changes only the interval in which the pickup happened, wherever it
+// stands in the book. There its barrels go to cancel an unexplained loss or to add to production.
+// A ticket from a tank that's `same` lowers the stocks instead: see `standing_tank_adds_nothing`.
 pub proof fn late_ticket_corrects_its_interval(
   earlier: Measurement,
   later: Measurement,
@@ -49,7 +50,8 @@ pub proof fn late_ticket_corrects_its_interval(
 // they'd be if that tank were empty and nothing had been taken from it, so long as it had the oil
 // that was taken. `book.parse` claims that every book has its repeats.
 pub proof fn standing_tank_adds_nothing(lease: Book, at: Size, tank: Size) {
-  require book.has_its_repeats(lease.measurements), 0 < at < lease.measurements.size
+  require book.has_its_repeats(lease.measurements, lease.movements),
+    0 < at < lease.measurements.size
 
   spec earlier = lease.measurements[at - 1]
   spec later = lease.measurements[at]

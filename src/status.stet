@@ -36,9 +36,10 @@ fn tanks_text(lease: Book, last: Measurement, outlooks: [Outlook], now: Time) ->
   var rows: List<List<Text>> = [["Tank", "Depth", "Oil", "Water", "Room", "Full"]]
   for at, tank in lease.tanks {
     reading = last.readings[at] else continue
+    is_as_read = tank.tank_table.contents(reading)?.oil == last.oil[at]
     rows.push([
       tank.name,
-      depth_text(reading.depth),
+      if is_as_read { depth_text(reading.depth) } else { "not read" },
       "{last.oil[at]}",
       "{last.water[at]}",
       "{forecast.room(lease, last, at, now)}",

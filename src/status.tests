@@ -30,6 +30,23 @@ test "a tank that's out of use doesn't hide or shift the ones after it" {
     """)
 }
 
+test "a depth isn't shown while the tank's oil differs from its last real reading" {
+  (first, taken, latest, depth) = each(
+    ("70in,4in", "0.01", "same", "not read"),
+    ("70in,4in", "0", "same", "5ft10in"),
+    ("4in,4in", "1", "same", "0ft4in"),
+    ("70in,4in", "60", "10in,4in", "0ft10in"),
+  )
+  lease = book.parse("""
+    tank north 100in=100
+    gauge {morning(0)} north={first}
+    ticket {morning(1)} 1 north {taken}
+    gauge {morning(1)} north=same
+    gauge {morning(2)} north={latest}
+    """)
+  expect shown(lease, 2).lines()[2].starts_with("north  {depth} ")
+}
+
 test "a measurement's age is given from the second day" {
   expect shown(daily_book([]), 1).lines()[0] == "Measured 1970-01-01T07:00"
   expect shown(daily_book([]), 2).lines()[0] == "Measured 1970-01-01T07:00, 2 days ago"
