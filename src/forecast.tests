@@ -232,3 +232,35 @@ test "rounding doesn't let transfers make a forecast later" {
   now = Time { minutes: morning(2).minutes + 10 }
   expect outlooks(lease, lease.measurements[2], ledger.intervals(lease), now)[1] == :full_in(90)
 }
+
+fn first_tank_outlook(lines: Str) -> Outlook {
+  lease = book.parse(lines)
+  last = lease.measurements[lease.measurements.size - 1]
+  outlooks(lease, last, ledger.intervals(lease), last.at)[0]
+}
+
+// At 60 barrels a week, the last 10 take 28 hours.
+test "an idle month counts only for its part of the last week" {
+  expect first_tank_outlook("""
+    tank south 180in=180
+    gauge {morning(0)} south=110in,0in
+    gauge {morning(31)} south=110in,0in
+    gauge {morning(36)} south=170in,0in
+    gauge {morning(37)} south=170in,0in
+    """)
+    == :full_in(28 * 60)
+}
+
+test "so it does for a tank that transfers fill" {
+  expect first_tank_outlook("""
+    tank south 180in=180
+    tank north 180in=180
+    gauge {morning(0)} south=110in,0in north=100in,0in
+    gauge {morning(31)} south=110in,0in north=100in,0in
+    transfer {morning(32)} north south 30
+    gauge {morning(36)} south=140in,0in north=70in,0in
+    transfer {morning(37)} north south 30
+    gauge {morning(37)} south=170in,0in north=40in,0in
+    """)
+    == :full_in(28 * 60)
+}

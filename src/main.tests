@@ -885,3 +885,26 @@ test "a same tank loses what was taken from it, and only an excess is production
       """
   })
 }
+
+test "an idle month before the last week doesn't cancel the truck" with scenarios {
+  written = """
+    tank south 15ft=180
+    gauge 2999-01-01T07:00 south=39.99in,0in
+    gauge 2999-02-01T07:00 south=39.99in,0in
+    gauge 2999-02-06T07:00 south=177.99in,0in
+    gauge 2999-02-07T07:00 south=179.99in,0in
+    """
+  with_book(written, () => {
+    expect output("status") == """
+      An entry is dated 2999-02-07T07:00, which is in the future. Don't rely on these figures until it or the clock is corrected.
+
+      Measured 2999-02-07T07:00
+      Tank   Depth           Oil  Water  Room  Full
+      south  14ft11.99in  179.99   0.00  0.01  may be full now. Call a truck!
+
+      No unexplained losses.
+      No sign of falling output.
+
+      """
+  })
+}
