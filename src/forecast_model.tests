@@ -20,6 +20,10 @@ type Steps = List<Step> where it.size <= 20
 // From one measurement to the next. The lists have an item for each tank.
 data Spell { start: Int, end: Int, rise: List<Int> = [0, 0], received: List<Bool> = [false, false] }
 
+fn Spell.rise_since(self, start: Int, tank: Tank) -> Int {
+  (max(@rise[Int(tank)], 0) * (@end - max(@start, start))).ceil_div(@end - @start)
+}
+
 type Lease {
   flows: List<Flow>,
   oil: List<Int> = [9000, 1000],
@@ -86,9 +90,10 @@ fn Lease.act(edit self, step: Step) {
 
 fn Lease.truth(self, tank: Tank) -> Outlook {
   // A tank that transfers keep filling goes on rising as measured, from the last measurement.
-  week = @spells.filter(spell => @current.start - spell.end < 7 * 24 * 60)
-  risen = week.sum(spell => max(spell.rise[Int(tank)], 0))
-  minutes = week.sum(spell => spell.end - spell.start)
+  start = max(min(@current.start - 7 * 24 * 60, @spells[@spells.size - 1].start), 0)
+  week = @spells.filter(spell => spell.end > start)
+  risen = week.sum(spell => spell.rise_since(start, tank))
+  minutes = @current.start - start
   if week.count(spell => spell.received[Int(tank)]) >= 2
       and risen > 100
       and risen * 60 > @per_hour(tank) * minutes {

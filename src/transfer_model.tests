@@ -14,6 +14,7 @@ table Length | minutes: Int {
   an_hour    | 60
   a_day      | 24 * 60
   three_days | 3 * 24 * 60
+  a_month    | 31 * 24 * 60
 }
 
 data Transfer { moved: Amount, written: Amount }
@@ -97,10 +98,12 @@ fn lease_after(spells: [Spell]) -> Lease {
 
 // The minutes until south is full if it goes on like this, or none if transfers aren't filling it.
 fn Lease.truth(self) -> Int? {
-  week = @rises.filter(rise => @now.minutes - rise.end < 7 * 24 * 60)
-  risen = week.sum(rise => rise.amount)
+  start = @now.minutes - max(7 * 24 * 60, (try @rises.last()).minutes)
+  week = @rises.filter(rise => rise.end > start)
+  risen =
+    week.sum(rise => min(rise.amount, (rise.amount * (rise.end - start)).ceil_div(rise.minutes)))
   if week.count(rise => rise.had_transfer) < 2 or risen <= 100 { return none }
-  (capacity - @south - @water) * week.sum(rise => rise.minutes) / risen
+  (capacity - @south - @water) * (@now.minutes - max(start, 0)) / risen
 }
 
 fn Lease.forecast(self) -> Int? {
