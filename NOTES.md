@@ -93,6 +93,8 @@ Warnings
 - A run lists the losses of the 30 days up to the last measurement, or those of a report's dates, and adds up the rest.
 - Rates leave out any interval whose unexplained loss is above both its production and one barrel. A tank's own rise
   in the last day still counts for its forecast, with transfers taken as written.
+- The last week is made up of the intervals that are left, so it reaches back further by the length of those left out.
+  Only a tank's own rise goes by all the intervals.
 - Output, or a well's share, is falling if the last 7 days' rate is 20% or more below that of the 28 before. That
   takes at least 7 days to compare with. If three or more intervals of the last week were left out for their losses, or
   the last three were, the record is also compared as it stands, and a fall in it is reported with a caveat.
@@ -105,6 +107,7 @@ Warnings
   that the flow keeps going to the tanks that it last went to. A tank gets the largest of three shares: the last
   day's, that of the week's last interval that made over a barrel, and that of the last such one with no transfer. So
   after a switch, both tanks may be shown filling.
+- For a forecast, the barrels of an interval that's partly in the last week are rounded up to a hundredth.
 - A tank has no measured rise in an interval at whose start it wasn't measured, so the water that it joins with doesn't
   count. That interval still counts in the week's length.
 - Since the last measurement, an entry can do no more than empty its tank, and the tank fills again from then. Within

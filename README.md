@@ -161,11 +161,14 @@ You don't write down which tank the wells flow into, so the forecast goes by the
 after a switch of tanks, or after a wrong amount on a transfer,** and may then show a tank that's filling as "not
 filling".
 
-A tank that's filled by transfers is forecast from the intervals that end less than 7 days before the last measurement.
-Its measured rise in each is its oil and water at the end, less those at the start, plus its pickups and known losses,
-or 0 if that's negative. The amounts written on transfers play no part. If it received a transfer in two or more of
-those intervals, and its rises in all of them add up to over a barrel, it's taken to fill at least as fast as that sum
-over their whole length. That's an average, so the forecast can also be late in the first week of such transfers.
+The last week is exactly the 7 days up to the last measurement, or the whole last interval if that's longer. An interval
+that's partly inside counts in proportion to its time, and a shorter book uses what it has.
+
+A tank that's filled by transfers is forecast from that week. Its measured rise in each interval is its oil and water at
+the end, less those at the start, plus its pickups and known losses, or 0 if that's negative. The amounts written on
+transfers play no part. If it received a transfer in two or more intervals that are at least partly in the week, and it
+rose by over a barrel in the week, it's taken to fill at least that fast. That's an average, so the forecast can also be
+late in the first week of such transfers.
 
 ## The book
 

@@ -3,7 +3,7 @@
 import ./balance { Movement }
 import ./book { Book, Measurement }
 import ./ledger { Interval }
-import ./trend { Rate, gauge_error, week }
+import ./trend { Rate, Stretch, gauge_error, week }
 import ./units { Barrels, Time }
 
 part forecast_proofs
@@ -39,15 +39,16 @@ pub fn outlooks(lease: Book, last: Measurement, record: [Interval], now: Time) -
 
   // Nor does one that transfers keep filling, if it goes on rising as measured over the last week.
   claim every tank, found in result {
-    if rise_with_transfers(record, last, tank) is some(speed) {
+    if rise_with_transfers(trend.last_week(record), tank) is some(speed) {
       found is :full_in(left) and (left <= 0 or lasts(lease, last, tank, speed, now, left, 0))
     }
   }
 
   shares = shares_of_flow(record)
+  last_week = trend.last_week(record)
   List.filled_by(
     lease.tanks.size,
-    tank => tank_outlook(lease, last, tank, shares.map(all => all[tank]), record, now),
+    tank => tank_outlook(lease, last, tank, shares.map(all => all[tank]), record, last_week, now),
   )
 }
 
@@ -57,6 +58,7 @@ fn tank_outlook(
   tank: Size,
   share: Rate?,
   record: [Interval],
+  last_week: Stretch,
   now: Time,
 ) -> Outlook {
   claim if last_day_rise(record, tank) is some(speed) {
@@ -67,18 +69,18 @@ fn tank_outlook(
     result is :full_in(left) and (left <= 0 or lasts(lease, last, tank, speed, now, left, 0))
   }
 
-  claim if rise_with_transfers(record, last, tank) is some(speed) {
+  claim if rise_with_transfers(last_week, tank) is some(speed) {
     result is :full_in(left) and (left <= 0 or lasts(lease, last, tank, speed, now, left, 0))
   }
 
   // Transfers never make the forecast later, and change it only for a tank that they keep filling.
   spec otherwise = outlook(lease, last, tank, fill_rate(share, record, last, tank), now)
   claim if otherwise is :full_in(latest) { result is :full_in(left) and left <= latest }
-  claim if rise_with_transfers(record, last, tank) is none { result == otherwise }
+  claim if rise_with_transfers(last_week, tank) is none { result == otherwise }
 
   flow = fill_rate(share, record, last, tank)
   by_flow = outlook(lease, last, tank, flow, now)
-  measured = rate_with_transfers(record, last, tank) else return by_flow
+  measured = rate_with_transfers(last_week, tank) else return by_flow
 
   // What has flowed in is rounded down, so a slightly faster rate can give a later time.
   sooner(by_flow, outlook(lease, last, tank, at_least(flow, measured), now))
@@ -90,13 +92,12 @@ fn sooner(one: Outlook, other: Outlook) -> Outlook {
 }
 
 // How fast the tank rose in the last week, if it received transfers in more than one interval.
-fn rate_with_transfers(record: [Interval], last: Measurement, tank: Size) -> Rate? {
-  claim rise_with_transfers(record, last, tank)
+fn rate_with_transfers(last_week: Stretch, tank: Size) -> Rate? {
+  claim rise_with_transfers(last_week, tank)
     == if result is some(rate) and rate.barrels > 1 { result } else { none }
 
-  last_week = record.filter(each => last.at.minutes - each.end.minutes < week)
-  if last_week.count(each => each.received_transfer[tank]) < 2 { return none }
-  trend.rate(last_week, each => each.measured_rises[tank])
+  if last_week.portions.count(each => each.interval.received_transfer[tank]) < 2 { return none }
+  last_week.rate(each => each.measured_rises[tank])
 }
 
 // The flow leaves out days with a missing ticket, so it can be slower than a tank's own rise. The
@@ -239,16 +240,16 @@ fn is_counted(movement: Movement, tank: Size, measured: Time, now: Time) -> Bool
 // faster, and it goes where the last day's went, since the family switches tanks.
 fn shares_of_flow(record: [Interval]) -> List<Rate>? {
   usable = record.filter(interval => trend.shows_production(interval))
-  last_week = trend.latest(usable, week)
+  last_week = trend.last_week(usable)
   last_day = trend.latest(usable, short_day)
-  flow = faster(try trend.rate(last_week, liquid_made), try trend.rate(last_day, liquid_made))
+  flow = faster(try last_week.rate(liquid_made), try trend.rate(last_day, liquid_made))
 
   // Tanks are often switched as a truck comes, so a clear rise counts even beside a missing ticket.
   newest = trend.latest(record, short_day)
   guide = if newest.sum(liquid_made) > gauge_error {
-    newest
+    trend.whole(newest)
   } else if last_day.sum(liquid_made) > 0 {
-    last_day
+    trend.whole(last_day)
   } else {
     last_week
   }
@@ -257,17 +258,17 @@ fn shares_of_flow(record: [Interval]) -> List<Rate>? {
   // tank gets no less than in the last interval with a clear flow, or the last without a transfer.
   flowing = trend.latest(record, week).filter(each => liquid_made(each) > gauge_error)
   without_transfers = flowing.filter(each => not each.has_transfer())
-  List.filled_by(guide[0].tank_gains.size, tank => {
-    latest = share_by(flowing.last_items(1), flow, tank)
-    surest = share_by(without_transfers.last_items(1), flow, tank)
+  List.filled_by(record[0].tank_gains.size, tank => {
+    latest = share_by(trend.whole(flowing.last_items(1)), flow, tank)
+    surest = share_by(trend.whole(without_transfers.last_items(1)), flow, tank)
     faster(share_by(guide, flow, tank), faster(latest, surest))
   })
 }
 
-// The tank's part of the flow, if that's divided as the tanks' rises were in these intervals.
-fn share_by(guide: [Interval], flow: Rate, tank: Size) -> Rate {
-  all = guide.sum(each => each.tank_gains.sum(gain => max(gain, 0)) + each.new_water.sum())
-  part_of(flow, guide.sum(each => liquid_rise(each, tank)), all)
+// The tank's part of the flow, if that's divided as the tanks' rises were in this stretch.
+fn share_by(guide: Stretch, flow: Rate, tank: Size) -> Rate {
+  all = guide.total(each => each.tank_gains.sum(gain => max(gain, 0)) + each.new_water.sum())
+  part_of(flow, guide.total(each => liquid_rise(each, tank)), all)
 }
 
 fn faster(one: Rate, other: Rate) -> Rate {

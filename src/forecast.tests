@@ -264,3 +264,18 @@ test "so it does for a tank that transfers fill" {
     """)
     == :full_in(28 * 60)
 }
+
+test "the week reaches back past a day with a missing ticket" {
+  expect days_left(daily_book([50, 14] + days(5, 7) + [-99, 0]), 9) == "128.6"
+}
+
+// South made 120 barrels in 30 days, of which one is in the week. North then made 3.
+test "a slow flow is divided as the tanks rose within the last week" {
+  var lines = "tank north 180in=180\ntank south 180in=180\n"
+    + "gauge {morning(0)} north=0in,0in south=0in,0in\n"
+  for day, depth in [0, 3, 3, 3, 3, 3, 3] {
+    lines.add("gauge {morning(30 + day)} north={depth}in,0in south=120in,0in\n")
+  }
+
+  expect days_left(book.parse(lines), 36) == "177.0 105.0"
+}

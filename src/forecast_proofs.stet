@@ -76,14 +76,14 @@ spec fn late_rise(record: [Interval], last: Measurement, tank: Int) -> Rate? {
   clear_rate(late.sum(each => rise_in(each, tank)), 20 * 60)
 }
 
-// The same for its measured rises in the intervals that end less than 7 days before the last
-// measurement, if it received a transfer in two or more of them.
-spec fn rise_with_transfers(record: [Interval], last: Measurement, tank: Int) -> Rate? {
-  recent = record.filter(each => last.at.minutes - each.end.minutes < 7 * 24 * 60)
-  if recent.count(each => each.received_transfer.get(tank) == true) < 2 { return none }
+// The same for its measured rises in the last week, if it received a transfer in two or more of
+// that week's intervals.
+spec fn rise_with_transfers(last_week: Stretch, tank: Int) -> Rate? {
+  recent = last_week.portions
+  if recent.count(each => each.interval.received_transfer.get(tank) == true) < 2 { return none }
   clear_rate(
-    recent.sum(each => each.measured_rises.get(tank)?.units else 0),
-    recent.sum(each => each.end.minutes - each.start.minutes),
+    recent.sum(each => each.of(each.interval.measured_rises.get(tank) else 0).units),
+    recent.sum(each => each.minutes),
   )
 }
 

@@ -44,3 +44,86 @@ pub fn rate(record: [Interval], barrels: fn(Interval) -> Barrels) -> Rate? {
     Rate { barrels: record.sum(barrels), minutes: length(record) }
   }
 }
+
+// So many of an interval's minutes.
+pub data Portion { interval: Interval, minutes: Int }
+  where 0 < minutes <= interval.end.minutes - interval.start.minutes
+
+// Its proportion of an amount for the whole interval. That's rounded up, so a forecast errs early.
+pub fn Portion.of(self, amount: Barrels) -> Barrels {
+  claim result.units == (amount.units * @minutes).ceil_div(@interval.minutes())
+
+  amount.mul_div(@minutes, @interval.minutes(), :ceiling)
+    else panic("a part is no more than the whole")
+}
+
+// Some of the record, which may begin or end partway through an interval.
+pub data Stretch { portions: List<Portion> }
+
+pub fn Stretch.minutes(self) -> Int { @portions.sum(each => each.minutes) }
+
+pub fn Stretch.total(self, barrels: fn(Interval) -> Barrels) -> Barrels {
+  @portions.sum(each => each.of(barrels(each.interval)))
+}
+
+// Returns none if the stretch is empty.
+pub fn Stretch.rate(self, barrels: fn(Interval) -> Barrels) -> Rate? {
+  if @portions.is_empty() { none } else { Rate { barrels: @total(barrels), minutes: @minutes() } }
+}
+
+pub fn whole(record: [Interval]) -> Stretch {
+  Stretch { portions: record.map(interval => Portion { interval, minutes: interval.minutes() }) }
+}
+
+// The last 7 days of these intervals, or the last interval if that's longer.
+pub fn last_week(record: [Interval]) -> Stretch {
+  claim if ledger.is_unbroken(record) and record.last() is some(last) {
+    end = last.end.minutes
+    result.portions == between(record, min(end - 7 * 24 * 60, last.start.minutes), end)
+  }
+
+  stretch(record, max(week, length(record.last_items(1))), ago: 0)
+}
+
+// The stretch that lasts this long, and ends `ago` minutes before the intervals do. It's shorter if
+// they run out. Time that lies between two of them isn't counted.
+pub fn stretch(record: [Interval], minutes: Int, ago: Int) -> Stretch {
+  spec end = (record.last()?.end.minutes else 0) - ago
+  claim if ledger.is_unbroken(record) { result.portions == between(record, end - minutes, end) }
+
+  var portions = List<Portion>(), to_come = length(record)
+  for done, interval in record {
+    invariant to_come == record[done..].sum(each => each.end.minutes - each.start.minutes)
+    invariant if ledger.is_unbroken(record) {
+      portions == between(record[..done], end - minutes, end)
+    }
+
+    proof lengths_add_up(record, done)
+    after = to_come - interval.minutes()
+    inside = min(to_come, ago + minutes) - max(after, ago)
+    if inside > 0 { portions.push(Portion { interval, minutes: inside }) }
+    to_come = after
+  }
+
+  Stretch { portions }
+}
+
+// What each interval has of the time from `start` to `end`.
+spec fn between(record: [Interval], start: Int, end: Int) -> [Portion] {
+  record.filter_map(interval => overlap(interval, start, end))
+}
+
+spec fn overlap(interval: Interval, start: Int, end: Int) -> Portion? {
+  minutes = min(interval.end.minutes, end) - max(interval.start.minutes, start)
+  if minutes > 0 { Portion { interval, minutes } } else { none }
+}
+
+proof fn lengths_add_up(record: [Interval], from: Size) {
+  require from < record.size
+  claim if ledger.is_unbroken(record) {
+    record[from..].sum(each => each.end.minutes - each.start.minutes)
+      == record[record.size - 1].end.minutes - record[from].start.minutes
+  }
+
+  if from + 1 < record.size { lengths_add_up(record, from + 1) }
+}
