@@ -908,3 +908,54 @@ test "an idle month before the last week doesn't cancel the truck" with scenario
       """
   })
 }
+
+test "measuring a minute early doesn't hide falling output" with scenarios {
+  written = """
+    tank south 15ft=18000
+    well smith
+    test 2999-01-01T06:00 smith 4
+    gauge 2999-01-01T07:00 south=0.1in,0in
+    gauge 2999-01-08T07:00 south=0.38in,0in
+    gauge 2999-01-15T07:00 south=0.66in,0in
+    gauge 2999-01-22T07:00 south=0.94in,0in
+    gauge 2999-01-29T07:00 south=1.22in,0in
+    gauge 2999-02-05T06:59 south=1.39in,0in
+    """
+  with_book(written, () => {
+    expect output("status") == """
+      An entry is dated 2999-02-05T06:59, which is in the future. Don't rely on these figures until it or the clock is corrected.
+
+      Measured 2999-02-05T06:59
+      Tank   Depth         Oil  Water      Room  Full
+      south  0ft1.39in  139.00   0.00  17861.00  in over a year
+
+      No unexplained losses.
+      Output is down 39%, from 4.00 to 2.43 barrels a day.
+      Well smith's share is down 39%, from 4.00 to 2.43 barrels a day. It pumps 24.0 hours a day (was 24.0).
+
+      """
+  })
+}
+
+test "a long last interval is compared with just the 28 days before it" with scenarios {
+  written = """
+    tank south 15ft=18000
+    gauge 2999-01-01T07:00 south=0in,0in
+    gauge 2999-01-21T07:00 south=2in,0in
+    gauge 2999-02-10T07:00 south=3in,0in
+    gauge 2999-02-24T07:00 south=3.42in,0in
+    """
+  with_book(written, () => {
+    expect output("status") == """
+      An entry is dated 2999-02-24T07:00, which is in the future. Don't rely on these figures until it or the clock is corrected.
+
+      Measured 2999-02-24T07:00
+      Tank   Depth         Oil  Water      Room  Full
+      south  0ft3.42in  342.00   0.00  17658.00  in over a year
+
+      No unexplained losses.
+      Output is down 53%, from 6.43 to 3.00 barrels a day.
+
+      """
+  })
+}
