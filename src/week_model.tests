@@ -2,9 +2,10 @@
 // rates against a log of what really flowed in each hour. All amounts are in hundredths of a
 // barrel.
 import ./book
+import ./decline
 import ./forecast
 import ./ledger
-import ./units { Barrels, Time }
+import ./units { Barrels, Time, hours_text }
 
 const capacity = 12_000_000
 const week = 7 * 24
@@ -20,21 +21,28 @@ table Length   | hours: Int {
 }
 
 type PerHour = Int where 0 <= it <= 100
+type Quarters = Int where 1 <= it <= 4
 
-data Spell { length: Length, per_hour: PerHour }
+// The only well pumps for so many quarters of each hour.
+data Spell { length: Length, per_hour: PerHour, pumping: Quarters }
 type Spells = List<Spell> where 1 <= it.size <= 12
 
 type Lease {
   flowed: List<Int> = [],  // in each hour
-  lines: List<Text> = ["tank south 1000ft={Barrels.units(capacity)}"],
+  pumped: List<Int> = [],  // minutes in each hour
+  lines: List<Text> = [
+    "tank south 1000ft={Barrels.units(capacity)}",
+    "well smith",
+    "test 1970-01-01T00:00 smith 9",
+  ],
 }
 
 fn Lease.now(self) -> Time { Time { minutes: 60 * @flowed.size } }
 
 // A thousandth of an inch is a hundredth of a barrel.
-fn Lease.write_gauge(edit self) {
+fn Lease.write_gauge(edit self, hours: Str = "") {
   oil = @flowed.sum()
-  @lines.push("gauge {@now()} south={oil / 1000}.{(oil % 1000).zero_pad(3)}in,0in")
+  @lines.push("gauge {@now()} south={oil / 1000}.{(oil % 1000).zero_pad(3)}in,0in {hours}")
 }
 
 fn lease_after(spells: [Spell]) -> Lease {
@@ -42,7 +50,8 @@ fn lease_after(spells: [Spell]) -> Lease {
   lease.write_gauge()
   for spell in spells {
     lease.flowed.grow_by(spell.length.hours, spell.per_hour)
-    lease.write_gauge()
+    lease.pumped.grow_by(spell.length.hours, 15 * spell.pumping)
+    lease.write_gauge("hours smith={F64(spell.length.hours * spell.pumping) / 4}")
   }
 
   lease
@@ -64,4 +73,34 @@ test "a tank fills at the rate of its last interval or its last 7 days, whicheve
     } else {
       :full_in((capacity - lease.flowed.sum()) * 60 * last_week.size / flow)
     }
+}
+
+fn daily_barrels(flowed: [Int]) -> Barrels {
+  Barrels.units(24 * flowed.sum()).div(flowed.size, :half_up)
+}
+
+fn daily_hours(pumped: [Int]) -> Text { hours_text(24 * pumped.sum() / pumped.size) }
+
+// Compares so many hours at the end with the four weeks before them.
+fn Lease.falls(self, hours: Int) -> List<Text> {
+  middle = @flowed.size - hours
+  if middle < week { return [] }
+  start = max(middle - 4 * week, 0)
+  (was, now) = (@flowed[start..middle], @flowed[middle..])
+  (before, after) = (was.sum() * now.size, now.sum() * was.size)
+  if before == 0 or 5 * after > 4 * before { return [] }
+  fall = "down {100 * (before - after) / before}%, "
+    + "from {daily_barrels(was)} to {daily_barrels(now)} barrels a day"
+  pumps = "{daily_hours(@pumped[middle..])} hours a day (was {daily_hours(@pumped[start..middle])})"
+  ["Output is {fall}.", "Well smith's share is {fall}. It pumps {pumps}."]
+}
+
+test "the last 7 days are compared with the 28 before, whenever the tank was measured" (
+  spells: Spells,
+) {
+  lease = lease_after(spells)
+  written = book.parse(lease.lines.join("\n"))
+  found = decline.warnings(ledger.intervals(written), written.wells, lease.now())
+  expect found.filter(warning => not warning.starts_with("The last interval"))
+    == lease.falls(max(week, spells[spells.size - 1].length.hours))
 }
