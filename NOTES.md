@@ -95,9 +95,10 @@ Warnings
   in the last day still counts for its forecast, with transfers taken as written.
 - The last week is made up of the intervals that are left, so it reaches back further by the length of those left out.
   Only a tank's own rise goes by all the intervals.
-- Output, or a well's share, is falling if the last 7 days' rate is 20% or more below that of the 28 before. That
-  takes at least 7 days to compare with. If three or more intervals of the last week were left out for their losses, or
-  the last three were, the record is also compared as it stands, and a fall in it is reported with a caveat.
+- Output, or a well's share, is falling if the last week's rate is 20% or more below that of the 28 days just before.
+  That takes at least 7 days to compare with. An interval that's partly in either counts in exact proportion to its
+  time, with its wells' barrels and hours. If three or more intervals of the last week were left out for their losses,
+  or the last three were, the record is also compared as it stands, and a fall in it is reported with a caveat.
 - A well is weak if its latest test is 20% or more below its previous one, or the best in the year before. That's
   reported for 90 days.
 - The last interval is pointed out if it made under half or over double what the tests and hours suggest, and is off

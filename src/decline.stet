@@ -1,6 +1,6 @@
 // Notices falling output and weak wells.
 import ./ledger { Interval }
-import ./trend { Rate, gauge_error, week }
+import ./trend { Stretch, gauge_error, week }
 import ./units { Barrels, Time, hours_text, minutes_per_day }
 import ./wells { Well }
 
@@ -16,6 +16,9 @@ const most_missing_tickets = 2
 
 const losses_caveat =
   "Missing tickets or a leak may account for some of that. See the unexplained losses."
+
+// An amount for each minute, as an exact fraction. Rounding could hide a drop of just 20%.
+data Average { amount: i128, minutes: i128 } where minutes > 0
 
 // A sentence for each thing that's wrong with the output.
 pub fn warnings(record: [Interval], lease_wells: [Well], now: Time) -> List<Text> {
@@ -38,46 +41,66 @@ fn falling_output(record: [Interval], lease_wells: [Well]) -> List<Text> {
 
 // Compares the last week of these intervals with the weeks before it.
 fn falls(record: [Interval], lease_wells: [Well]) -> List<Text> {
-  recent = trend.latest(record, week)
-  baseline = trend.latest(record[..record.size - recent.size], baseline_minutes)
+  recent = trend.last_week(record)
+  baseline = trend.stretch(record, baseline_minutes, ago: recent.minutes())
   var found: List<Text?> = [falling_lease(recent, baseline)]
   for at, well in lease_wells { found.push(falling_share(recent, baseline, at, well.name)) }
   found.filter_map(warning => warning)
 }
 
+// Only the intervals at the two ends of a stretch can be cut, so `scale` can't grow far.
+fn average(stretch: Stretch, amount: fn(Interval) -> Int) -> Average? {
+  if stretch.portions.is_empty() { return none }
+  var sum = i128(0), scale = i128(1)
+  for portion in stretch.portions {
+    length = portion.interval.minutes()
+    (inside, whole) = if portion.minutes == length { (1, 1) } else { (portion.minutes, length) }
+    sum = sum * whole + scale * inside * amount(portion.interval)
+    scale *= whole
+  }
+
+  Average { amount: sum, minutes: scale * stretch.minutes() }
+}
+
+// Takes the amount as hundredths of a barrel, and rounds halves up.
+fn Average.daily_barrels(self) -> Barrels {
+  Barrels.units(Int((@amount * minutes_per_day + @minutes / 2) / @minutes))
+}
+
+// Takes the amount as minutes of pumping.
+fn Average.daily_hours(self) -> Text { hours_text(Int(@amount * minutes_per_day / @minutes)) }
+
 // Returns the drop in percent, if it's worth a warning.
-fn drop(was: Rate, now: Rate) -> Int? {
-  before = i128(was.barrels.units) * now.minutes
-  after = i128(now.barrels.units) * was.minutes
-  if before <= 0 { return none }
+fn drop(was: Average, now: Average) -> Int? {
+  before = was.amount * now.minutes
+  after = now.amount * was.minutes
+  if before <= after { return none }
   percent = (before - after) * 100 / before
   if percent >= warning_drop_percent { Int(percent) } else { none }
 }
 
-fn describe_fall(
-  recent: [Interval],
-  baseline: [Interval],
-  barrels: fn(Interval) -> Barrels,
-) -> Text? {
-  if trend.length(baseline) < week { return none }
-  was = try trend.rate(baseline, barrels)
-  now = try trend.rate(recent, barrels)
-  "down {try drop(was, now)}%, from {was.per_day()} to {now.per_day()} barrels a day"
+fn describe_fall(recent: Stretch, baseline: Stretch, barrels: fn(Interval) -> Barrels) -> Text? {
+  if baseline.minutes() < week { return none }
+  was = try average(baseline, each => barrels(each).units)
+  now = try average(recent, each => barrels(each).units)
+  "down {try drop(was, now)}%, from {was.daily_barrels()} to {now.daily_barrels()} barrels a day"
 }
 
-fn falling_lease(recent: [Interval], baseline: [Interval]) -> Text? {
+fn falling_lease(recent: Stretch, baseline: Stretch) -> Text? {
   "Output is {try describe_fall(recent, baseline, each => each.balance.production)}."
 }
 
-fn falling_share(recent: [Interval], baseline: [Interval], well: Size, name: Str) -> Text? {
-  now = recent.filter(each => each.shares is not none)
-  was = baseline.filter(each => each.shares is not none)
+fn falling_share(recent: Stretch, baseline: Stretch, well: Size, name: Str) -> Text? {
+  (now, was) = (only_shared(recent), only_shared(baseline))
   fall = try describe_fall(now, was, each => (each.shares else panic("these are shared"))[well])
-  "Well {name}'s share is {fall}. It pumps {daily_hours(now, well)} hours a day (was {daily_hours(was, well)})."
+  pumps = try average(now, each => each.runs[well].minutes)
+  pumped = try average(was, each => each.runs[well].minutes)
+  "Well {name}'s share is {fall}. "
+    + "It pumps {pumps.daily_hours()} hours a day (was {pumped.daily_hours()})."
 }
 
-fn daily_hours(record: [Interval], well: Size) -> Text {
-  hours_text(record.sum(each => each.runs[well].minutes) * minutes_per_day / trend.length(record))
+fn only_shared(stretch: Stretch) -> Stretch {
+  Stretch { portions: stretch.portions.filter(each => each.interval.shares is not none) }
 }
 
 // Compares with the year's best test as well as the one before, so that a slow slide is noticed.
@@ -94,7 +117,9 @@ fn weak_test(well: Well, now: Time) -> Text? {
     + "down {percent}% from {best.per_day} on {best.at.date()}."
 }
 
-fn daily(barrels: Barrels) -> Rate { Rate { barrels, minutes: minutes_per_day } }
+fn daily(barrels: Barrels) -> Average {
+  Average { amount: barrels.units, minutes: minutes_per_day }
+}
 
 // Catches a breakdown or a mistyped entry the same day, before it has moved a week's average.
 fn unlike_the_tests(interval: Interval) -> Text? {

@@ -121,3 +121,14 @@ test "nor is the third in a row, if the tanks are measured once a week" {
 
   expect warned(book.parse(lines), 49).is_empty() == (weeks == 2)
 }
+
+// The four weeks made 93 barrels and a third.
+test "a fall of just a fifth isn't lost by rounding an interval's part" {
+  lease = book.parse("""
+    tank north 1000in=1000
+    gauge {morning(0)} north=0in,0in
+    gauge {morning(30)} north=100in,0in
+    gauge {morning(39)} north=124in,0in
+    """)
+  expect warned(lease, 39) == ["Output is down 20%, from 3.33 to 2.67 barrels a day."]
+}

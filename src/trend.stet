@@ -9,10 +9,6 @@ pub const week = 7 * minutes_per_day
 
 pub data Rate { barrels: Barrels, minutes: Int } where minutes > 0
 
-pub fn Rate.per_day(self) -> Barrels {
-  @barrels.mul_div(minutes_per_day, @minutes, :half_up) else panic("a day's oil fits in Barrels")
-}
-
 // A large loss, which is usually a pickup whose ticket hasn't come, can swallow an interval's
 // production. Counting that interval would make the wells look weak, and the tanks slow to fill.
 pub fn shows_production(interval: Interval) -> Bool {
