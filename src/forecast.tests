@@ -279,3 +279,25 @@ test "a slow flow is divided as the tanks rose within the last week" {
 
   expect days_left(book.parse(lines), 36) == "177.0 105.0"
 }
+
+// South rose 24 barrels in three days, or 2.25 in four.
+test "after a day without flow, a tank fills as it rose that week, whatever another one reads" {
+  tanks = "tank south 180in=180\ntank north 180in=180\n"
+  expect first_tank_outlook(
+    tanks + """
+      gauge {morning(0)} north=50in,4in south=146in,0in
+      gauge {morning(1)} north=50in,4in south=158in,0in
+      gauge {morning(2)} north=50in,4in south=170in,0in
+      gauge {morning(3)} north=50in,5.25in south=170in,0in
+      """
+  ) == :full_in(30 * 60)
+  expect first_tank_outlook(
+    tanks + """
+      gauge {morning(0)} north=50in,0in south=176.25in,0in
+      gauge {morning(1)} north=50in,0in south=177in,0in
+      gauge {morning(2)} north=50in,0in south=177.75in,0in
+      gauge {morning(3)} north=50in,0in south=178.5in,0in
+      gauge {morning(4)} north=50.25in,0in south=178.5in,0in
+      """
+  ) == :full_in(64 * 60)
+}

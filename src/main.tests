@@ -959,3 +959,57 @@ test "a long last interval is compared with just the 28 days before it" with sce
       """
   })
 }
+
+test "a wobble in another tank's water line doesn't cancel the truck" with scenarios {
+  written = """
+    tank north 15ft=18000
+    tank south 15ft=180
+    gauge 2999-01-04T07:00 north=0.5in,0.04in south=107.99in,0in
+    gauge 2999-01-05T07:00 north=0.5in,0.04in south=131.99in,0in
+    gauge 2999-01-06T07:00 north=0.5in,0.04in south=155.99in,0in
+    gauge 2999-01-07T07:00 north=0.5in,0.04in south=179.99in,0in
+    gauge 2999-01-08T07:00 north=0.5in,0.053in south=179.99in,0in
+    """
+  with_book(written, () => {
+    expect output("status") == """
+      An entry is dated 2999-01-08T07:00, which is in the future. Don't rely on these figures until it or the clock is corrected.
+
+      Measured 2999-01-08T07:00
+      Tank   Depth           Oil  Water      Room  Full
+      north  0ft0.5in      44.70   5.30  17950.00  in over a year
+      south  14ft11.99in  179.99   0.00      0.01  may be full now. Call a truck!
+
+      Unexplained losses, 1.30 barrels in all:
+        2999-01-07T07:00 to 2999-01-08T07:00: north is 1.30 short.
+      No sign of falling output.
+
+      """
+  })
+}
+
+test "a wobble in another tank's depth doesn't hide a slow flow" with scenarios {
+  written = """
+    tank north 15ft=18000
+    tank south 15ft=18000
+    tank spare 15ft=180
+    gauge 2999-01-05T07:00 north=0.5in,0in south=1in,0in spare=20in,0in
+    gauge 2999-01-06T07:00 north=0.5in,0in south=1.008in,0in spare=same
+    gauge 2999-01-07T07:00 north=0.5in,0in south=1.016in,0in spare=same
+    gauge 2999-01-08T07:00 north=0.503in,0in south=1.016in,0in spare=same
+    """
+  with_book(written, () => {
+    expect output("status") == """
+      An entry is dated 2999-01-08T07:00, which is in the future. Don't rely on these figures until it or the clock is corrected.
+
+      Measured 2999-01-08T07:00
+      Tank   Depth          Oil  Water      Room  Full
+      north  0ft0.503in   50.30   0.00  17949.70  in over a year
+      south  0ft1.016in  101.60   0.00  17898.40  in over a year
+      spare  1ft8in       20.00   0.00    160.00  not filling
+
+      No unexplained losses.
+      No sign of falling output.
+
+      """
+  })
+}
