@@ -44,6 +44,15 @@ pub fn outlooks(lease: Book, last: Measurement, record: [Interval], now: Time) -
     }
   }
 
+  // After a day without flow, nor does any tank that goes on as its own liquid rose that week.
+  claim if is_without_flow(trend.latest(record, 20 * 60), lease.tanks.size) {
+    every tank, found in result {
+      if own_rise(trend.last_week(record), tank) is some(speed) {
+        found is :full_in(left) and (left <= 0 or lasts(lease, last, tank, speed, now, left, 0))
+      }
+    }
+  }
+
   shares = shares_of_flow(record)
   last_week = trend.last_week(record)
   List.filled_by(

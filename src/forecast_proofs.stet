@@ -87,8 +87,25 @@ spec fn rise_with_transfers(last_week: Stretch, tank: Int) -> Rate? {
   )
 }
 
+// Whether no tank's own liquid rose by over a barrel in these intervals.
+spec fn is_without_flow(day: [Interval], tanks: Int) -> Bool {
+  every tank in 0..tanks {
+    day.sum(each => (each.own_rises.get(tank) else 0).units) <= 100
+  }
+}
+
+// How fast the tank's own liquid rose in the last week, if it rose at all.
+spec fn own_rise(last_week: Stretch, tank: Int) -> Rate? {
+  rise = last_week.portions.sum(each => each.of(each.interval.own_rises.get(tank) else 0).units)
+  rising_rate(rise, last_week.portions.sum(each => each.minutes))
+}
+
 spec fn clear_rate(rise: Int, minutes: Int) -> Rate? {
-  if 100 < rise <= Int.max_value() and 0 < minutes <= Int.max_value() {
+  if rise > 100 { rising_rate(rise, minutes) } else { none }
+}
+
+spec fn rising_rate(rise: Int, minutes: Int) -> Rate? {
+  if 0 < rise <= Int.max_value() and 0 < minutes <= Int.max_value() {
     Rate { barrels: Barrels.units(rise), minutes }
   } else {
     none

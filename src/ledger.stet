@@ -15,6 +15,7 @@ pub type Interval {
   pub readonly balance: Balance,
   pub readonly tank_gains: List<Barrels>,  // for each tank, and negative if it's short
   pub readonly measured_rises: List<Barrels>,  // in each tank's liquid, wherever that came from
+  pub readonly own_rises: List<Barrels>,  // the same, allowing for transfers as they were written
   pub readonly received_transfer: List<Bool>,  // for each tank
   pub readonly new_water: List<Barrels>,  // for each tank
   pub readonly runs: List<Run>,  // for each well
@@ -79,14 +80,9 @@ fn water_rise(earlier: Measurement, later: Measurement, tank: Size) -> Barrels {
   if earlier.readings[tank] is none { 0 } else { max(later.water[tank] - earlier.water[tank], 0) }
 }
 
-// How far each tank's oil and water rose together, with its pickups and known losses added back.
-// What a tank held when it joined isn't a rise.
-fn measured_rises(
-  earlier: Measurement,
-  later: Measurement,
-  movements: [Movement],
-) -> List<Barrels> {
-  oil = balance.gains(earlier.oil, later.oil, movements)
+// How far each tank's oil and water rose together, given what it gained in oil. What a tank held
+// when it joined isn't a rise.
+fn liquid_rises(earlier: Measurement, later: Measurement, oil: [Barrels]) -> List<Barrels> {
   List.filled_by(oil.size, tank => {
     water = later.water[tank] - earlier.water[tank]
     if earlier.readings[tank] is none { 0 } else { max(oil[tank] + water, 0) }
@@ -118,6 +114,8 @@ fn Interval.new(book: Book, earlier: Measurement, later: Measurement) -> Interva
   movements = movements_between(book.movements, earlier.at, later.at)
   oil = balance_between(earlier, later, movements)
   tank_gains = balance.gains_as_written(earlier.oil, later.oil, movements)
+  measured_rises = liquid_rises(earlier, later, balance.gains(earlier.oil, later.oil, movements))
+  own_rises = liquid_rises(earlier, later, tank_gains)
   received_transfer =
     List.filled_by(book.tanks.size, tank => movements.any(each => each.kind == :transfer(tank)))
   new_water = List.filled_by(book.tanks.size, tank => water_rise(earlier, later, tank))
@@ -131,7 +129,8 @@ fn Interval.new(book: Book, earlier: Measurement, later: Measurement) -> Interva
     end: later.at,
     balance: oil,
     tank_gains,
-    measured_rises: measured_rises(earlier, later, movements),
+    measured_rises,
+    own_rises,
     received_transfer,
     new_water,
     runs,

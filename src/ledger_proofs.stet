@@ -93,34 +93,35 @@ pub proof fn sales_change_no_interval(lease: Book, resold: Book) {
   claim intervals(lease) == intervals(resold)
 }
 
-spec fn measured_rise_of(
-  earlier: Measurement,
-  later: Measurement,
-  movements: [Movement],
-  tank: Int,
-) -> Int {
+spec fn liquid_rise_of(earlier: Measurement, later: Measurement, tank: Int, oil: Int) -> Int {
   if not 0 <= tank < min(earlier.readings.size, min(earlier.water.size, later.water.size)) {
     return 0
   }
 
   if earlier.readings[tank] is none { return 0 }
-  oil = balance.gain_of(earlier.oil, later.oil, during(movements, earlier.at, later.at), tank)
   max(oil + later.water[tank].units - earlier.water[tank].units, 0)
 }
 
-// Whether the interval has each tank's measured rise, and knows which tanks received transfers.
+// Whether the interval has each tank's measured rise and its own, and knows which received
+// transfers.
 spec fn has_each_tanks_rise(
   interval: Interval,
   earlier: Measurement,
   later: Measurement,
   movements: [Movement],
 ) -> Bool {
+  entered = during(movements, earlier.at, later.at)
   (every tank, rise in interval.measured_rises {
-    rise.units == measured_rise_of(earlier, later, movements, tank)
+    oil = balance.gain_of(earlier.oil, later.oil, entered, tank)
+    rise.units == liquid_rise_of(earlier, later, tank, oil)
   })
+    and interval.own_rises.size == earlier.oil.size
+    and (every tank, rise in interval.own_rises {
+      oil = balance.written_gain_of(earlier.oil, later.oil, entered, tank)
+      rise.units == liquid_rise_of(earlier, later, tank, oil)
+    })
     and every tank, received in interval.received_transfer {
-      received == during(movements, earlier.at, later.at)
-        .any(each => each.kind is :transfer(to) and to == tank)
+      received == entered.any(each => each.kind is :transfer(to) and to == tank)
     }
 }
 
