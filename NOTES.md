@@ -34,6 +34,7 @@ None.
     `same`.
 16. A pickup or known loss from a `same` tank that had that much oil adds nothing to production or unexplained losses,
     and counts once, in its own interval.
+17. After a day without flow, no tank is forecast more slowly than it rose that week. That makes no forecast later.
 
 ## Other rules that a user would notice
 
@@ -109,8 +110,8 @@ Warnings
   day's, that of the week's last interval that made over a barrel, and that of the last such one with no transfer. So
   after a switch, both tanks may be shown filling.
 - For a forecast, the barrels of an interval that's partly in the last week are rounded up to a hundredth.
-- A tank has no measured rise in an interval at whose start it wasn't measured, so the water that it joins with doesn't
-  count. That interval still counts in the week's length.
+- A tank has no rise in an interval at whose start it wasn't measured, so the water that it joins with doesn't count.
+  That interval still counts in the week's length.
 - Since the last measurement, an entry can do no more than empty its tank, and the tank fills again from then. Within
   a minute, oil is taken to leave before any arrives.
 - If the book was edited to hold a time in the future, every run says so. Oil that leaves then makes no room until that

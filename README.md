@@ -170,6 +170,11 @@ transfers play no part. If it received a transfer in two or more intervals that 
 rose by over a barrel in the week, it's taken to fill at least that fast. That's an average, so the forecast can also be
 late in the first week of such transfers.
 
+After a day without flow, each tank is taken to fill at least as fast as its own liquid rose over the last week. Here an
+interval's rise is of oil and water together, allowing for pickups, known losses and transfers as entered, or 0 if
+that's negative. A day is without flow if no tank rose by over a barrel in it. That day is the last interval, with as
+many before it as it takes to make 20 hours.
+
 ## The book
 
 The book is tankbook.txt in the current folder, or the file that `--book` names. It's plain text with a line for each

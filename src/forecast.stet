@@ -55,10 +55,51 @@ pub fn outlooks(lease: Book, last: Measurement, record: [Interval], now: Time) -
 
   shares = shares_of_flow(record)
   last_week = trend.last_week(record)
-  List.filled_by(
-    lease.tanks.size,
-    tank => tank_outlook(lease, last, tank, shares.map(all => all[tank]), record, last_week, now),
-  )
+  is_idle = had_no_flow(trend.latest(record, short_day), lease.tanks.size)
+  List.filled_by(lease.tanks.size, tank => {
+    usual = tank_outlook(lease, last, tank, shares.map(all => all[tank]), record, last_week, now)
+    if is_idle { idle_outlook(lease, last, tank, usual, last_week, now) } else { usual }
+  })
+}
+
+fn had_no_flow(day: [Interval], tanks: Size) -> Bool {
+  claim result == is_without_flow(day, tanks)
+
+  for tank in 0..tanks {
+    if day.sum(each => each.own_rises[tank]) > gauge_error { return false }
+  }
+
+  true
+}
+
+// A day without flow doesn't show where the flow goes, though a misread tape can make it seem to.
+// So the tank also goes by its own rise in the last week, however small that was.
+fn idle_outlook(
+  lease: Book,
+  last: Measurement,
+  tank: Size,
+  usual: Outlook,
+  last_week: Stretch,
+  now: Time,
+) -> Outlook {
+  claim if own_rise(last_week, tank) is some(speed) {
+    result is :full_in(left) and (left <= 0 or lasts(lease, last, tank, speed, now, left, 0))
+  }
+
+  // This never makes the forecast later, and changes it only for a tank that rose.
+  claim if usual is :full_in(latest) { result is :full_in(left) and left <= latest }
+  claim if own_rise(last_week, tank) is none { result == usual }
+
+  own = own_rate(last_week, tank) else return usual
+  sooner(usual, outlook(lease, last, tank, own, now))
+}
+
+// Returns none unless the tank rose.
+fn own_rate(last_week: Stretch, tank: Size) -> Rate? {
+  claim result == own_rise(last_week, tank)
+
+  rate = try last_week.rate(each => each.own_rises[tank])
+  if rate.barrels > 0 { rate } else { none }
 }
 
 fn tank_outlook(

@@ -96,7 +96,7 @@ test "a missing ticket doesn't slow the forecast" {
 
 test "a switch of tanks is followed before the old tank's ticket arrives" {
   expect after("gauge {morning(2)} north=20in,0in south=20in,0in", 2) == "never 8.0"
-  expect after("gauge {morning(2)} north=20in,0in south=10.25in,0in", 2) == "8.0 never"
+  expect after("gauge {morning(2)} north=20in,0in south=10.25in,0in", 2) == "8.0 718.0"
 }
 
 test "a tank fills no slower than it just rose, even beside a missing ticket" {
@@ -141,7 +141,7 @@ test "the week is seven days, and the day is the last one without a missing tick
 
 test "a switch of tanks is remembered through a day that shows no rise" {
   switched = "gauge {morning(2)} north=80in,0in south=20in,0in\n"
-  expect after(switched + "gauge {morning(3)} north=20in,0in south=20in,0in", 3) == "never 8.0"
+  expect after(switched + "gauge {morning(3)} north=20in,0in south=20in,0in", 3) == "24.0 8.0"
 }
 
 test "two measurements in a day count as one day" {
@@ -300,4 +300,15 @@ test "after a day without flow, a tank fills as it rose that week, whatever anot
       gauge {morning(4)} north=50.25in,0in south=178.5in,0in
       """
   ) == :full_in(64 * 60)
+}
+
+test "a day is without flow if no tank rose by over a barrel" {
+  expect after("gauge {morning(2)} north=80in,0in south=11.01in,0in", 2).starts_with("never ")
+
+  // The 3 barrels of new water in south would otherwise take all the flow.
+  expect after("gauge {morning(2)} north=80in,0in south=11in,3in", 2).starts_with("4.0 ")
+}
+
+test "a tank that didn't rise still has no rate after a day without flow" {
+  expect days_left(daily_book([-50]), 1) == "unknown"
 }

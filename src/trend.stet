@@ -23,8 +23,15 @@ pub fn latest(record: [Interval], minutes: Int) -> [Interval] {
     result == record[record.size - 1..]
   }
 
+  claim result.size <= record.size and result == record[record.size - result.size..]
+  claim result.size == record.size or length(result) >= minutes
+  claim result.is_empty() or length(result[1..]) < minutes
+
   var first = record.size, covered = 0
   while first > 0 and covered < minutes {
+    invariant covered == record[first..].sum(each => each.end.minutes - each.start.minutes)
+    invariant first == record.size or covered - record[first].minutes() < minutes
+
     first -= 1
     covered += record[first].minutes()
   }
