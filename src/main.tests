@@ -1013,3 +1013,28 @@ test "a wobble in another tank's depth doesn't hide a slow flow" with scenarios 
       """
   })
 }
+
+test "a small loss doesn't silence the warning of a breakdown" with scenarios {
+  written = """
+    tank south 15ft=18000
+    well smith
+    test 2999-01-01T07:00 smith 12
+    gauge 2999-01-05T07:00 south=1in,0.04in
+    gauge 2999-01-06T07:00 south=1.12in,0.04in
+    gauge 2999-01-07T07:00 south=1.12in,0.053in
+    """
+  with_book(written, () => {
+    expect output("status") == """
+      An entry is dated 2999-01-07T07:00, which is in the future. Don't rely on these figures until it or the clock is corrected.
+
+      Measured 2999-01-07T07:00
+      Tank   Depth         Oil  Water      Room  Full
+      south  0ft1.12in  106.70   5.30  17888.00  in over a year
+
+      Unexplained losses, 1.30 barrels in all:
+        2999-01-06T07:00 to 2999-01-07T07:00: south is 1.30 short.
+      The last interval made 0.00 barrels, where the tests and hours suggest 12.00. Check the wells, and look for a leak.
+
+      """
+  })
+}
