@@ -132,3 +132,38 @@ test "a fall of just a fifth isn't lost by rounding an interval's part" {
     """)
   expect warned(lease, 39) == ["Output is down 20%, from 3.33 to 2.67 barrels a day."]
 }
+
+// In quarters of a barrel, so that the amounts often meet the limits exactly.
+type Quarters = Int where 0 <= it <= 24
+
+// The well fills north, and south is short.
+test "a day that's far short of its test is reported, unless its loss could account for that" (
+  tested: Quarters,
+  made: Quarters,
+) {
+  lost = each(0..=12)
+  lease = book.parse("""
+    tank north 100in=100
+    tank south 100in=100
+    well smith
+    test {morning(0)} smith {Barrels.units(25 * tested)}
+    gauge {morning(0)} north=0in,0in south={Barrels.units(25 * lost)}in,0in
+    gauge {morning(1)} north={Barrels.units(25 * made)}in,0in south=0in,0in
+    """)
+  at_most = if lost > made and lost > 4 { made + lost } else { made }
+  warning = "The last interval made {Barrels.units(25 * made)} barrels, where the tests and hours "
+    + "suggest {Barrels.units(25 * tested)}. Check the wells, and look for a leak."
+  expect warned(lease, 1).has(warning) == (2 * at_most < tested and tested - at_most > 4)
+}
+
+test "a day with a missing ticket stays quiet, whatever another tank gained" {
+  lease = book.parse("""
+    tank north 180in=180
+    tank south 180in=180
+    well smith
+    test {morning(0)} smith 12
+    gauge {morning(0)} north=170in,0in south=0in,0in
+    gauge {morning(1)} north=10in,0in south={each(0, 12, 100)}in,0in
+    """)
+  expect warned(lease, 1).is_empty()
+}
