@@ -103,7 +103,8 @@ Warnings
 - A well is weak if its latest test is 20% or more below its previous one, or the best in the year before. That's
   reported for 90 days.
 - The last interval is pointed out if it made under half or over double what the tests and hours suggest, and is off
-  by more than a barrel.
+  by more than a barrel. If rates leave it out, it's pointed out only if its production plus its unexplained loss is
+  that far under.
 - Switches of tanks aren't written down. The forecast infers them from the tanks' rises.
 - The forecast counts oil and rising water, at the last day's rate or the last week's, whichever is faster. It assumes
   that the flow keeps going to the tanks that it last went to. A tank gets the largest of three shares: the last

@@ -123,18 +123,21 @@ fn daily(barrels: Barrels) -> Average {
 
 // Catches a breakdown or a mistyped entry the same day, before it has moved a week's average.
 fn unlike_the_tests(interval: Interval) -> Text? {
-  if not trend.shows_production(interval) { return none }
   expected = try wells.expected(interval.runs)
   made = interval.balance.production
-  if (made - expected).abs() <= gauge_error or (made * 2 >= expected and made <= expected * 2) {
-    return none
-  }
 
-  advice = if made < expected {
+  // A large loss leaves the production in doubt, so the wells are given credit for that oil too.
+  is_sure = trend.shows_production(interval)
+  credited = if is_sure { made } else { made + interval.balance.unexplained_loss }
+  advice = if is_far_below(credited, expected) {
     "Check the wells, and look for a leak"
-  } else {
+  } else if is_sure and is_far_below(expected, made) {
     "Check the entries"
+  } else {
+    return none
   }
 
   "The last interval made {made} barrels, where the tests and hours suggest {expected}. {advice}."
 }
+
+fn is_far_below(low: Barrels, high: Barrels) -> Bool { low * 2 < high and high - low > gauge_error }
