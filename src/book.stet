@@ -65,10 +65,10 @@ spec fn follows_tables(measurement: Measurement, tanks: [Tank]) -> Bool {
 
 // Whether each tank that's `same` has the reading and the water that it had before, and what the
 // interval's pickups and known losses left of its oil.
-spec fn Measurement.repeats(self, before: Measurement, movements: [Movement]) -> Bool {
+spec fn Measurement.repeats(self, before: Measurement, since: [Movement]) -> Bool {
   every tank, is_repeated in @is_repeated {
     if is_repeated {
-      taken = ledger.during(movements, before.at, @at).sum(each => each.removed_from(tank))
+      taken = since.sum(each => each.removed_from(tank))
       before.readings.get(tank) is some(some(_))
         and @readings.get(tank) == before.readings.get(tank)
         and before.oil.get(tank) is some(had)
@@ -84,7 +84,8 @@ pub spec fn has_its_repeats(measurements: [Measurement], movements: [Movement]) 
     if i == 0 {
       not measurement.is_repeated.has(true)
     } else {
-      measurement.repeats(measurements[i - 1], movements)
+      before = measurements[i - 1]
+      measurement.repeats(before, ledger.during(movements, before.at, measurement.at))
     }
   }
 }
@@ -348,6 +349,10 @@ fn fill_in_repeats(
     follows_tables(written, tanks) and written.as_written() == written
   }
 
+  proved require every i in 1..numbered.size {
+    numbered[i - 1].1.at.minutes <= numbered[i].1.at.minutes
+  }
+
   claim if succeeds {
     every measurement in result { follows_tables(measurement, tanks) }
   }
@@ -358,6 +363,7 @@ fn fill_in_repeats(
 
   claim if succeeds { has_its_repeats(result, movements) }
 
+  entered = by_interval(movements, numbered.map(((_, written)) => written.at))
   var filled = List<Measurement>()
   for done, (number, written) in numbered {
     invariant filled.size == done and has_its_repeats(filled, movements)
@@ -365,18 +371,39 @@ fn fill_in_repeats(
       follows_tables(each, tanks) and each.as_written() == numbered[i].1
     }
 
-    measurement = on_line(number, () => with_repeats(written, filled, tanks, movements))
+    measurement = on_line(number, () => with_repeats(written, filled, tanks, entered[done]))
     filled.push(measurement)
   }
 
   filled
 }
 
+// For each of these times, the movements since the time before.
+fn by_interval(movements: [Movement], times: [Time]) -> List<List<Movement>> {
+  proved require every i in 1..times.size { times[i - 1].minutes <= times[i].minutes }
+  claim result.size == times.size
+  claim every i in 1..times.size {
+    result[i] == ledger.during(movements, times[i - 1], times[i])
+  }
+
+  var groups = List.filled(times.size, List<Movement>())
+  for done, movement in movements {
+    invariant groups.size == times.size and every i in 1..times.size {
+      groups[i] == ledger.during(movements[..done], times[i - 1], times[i])
+    }
+
+    next = times.partition_point(time => time < movement.at)
+    if next < times.size { groups[next].push(movement) }
+  }
+
+  groups
+}
+
 fn with_repeats(
   written: Measurement,
   earlier: [Measurement],
   tanks: [Tank],
-  movements: [Movement],
+  since: [Movement],
 ) -> Measurement {
   proved require follows_tables(written, tanks),
     every each in earlier { follows_tables(each, tanks) }
@@ -384,15 +411,13 @@ fn with_repeats(
     follows_tables(result, tanks) and result.as_written() == written.as_written()
   }
 
-  claim if succeeds and earlier.last() is some(before) { result.repeats(before, movements) }
+  claim if succeeds and earlier.last() is some(before) { result.repeats(before, since) }
 
   // It's refused just when there's nothing to repeat.
   claim fails == any at, is_repeated in written.is_repeated {
     is_repeated and (earlier.last() is not some(before) or before.readings[at] is none)
   }
 
-  if not written.is_repeated.has(true) { return written }
-  since = ledger.movements_between(movements, (earlier.last() else written).at, written.at)
   var filled = written
   for at, tank in tanks {
     if not written.is_repeated[at] { continue }

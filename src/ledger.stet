@@ -59,7 +59,7 @@ fn happened_between(at: Time, start: Time, end: Time) -> Bool {
   start < at <= end
 }
 
-pub fn movements_between(movements: [Movement], start: Time, end: Time) -> List<Movement> {
+fn movements_between(movements: [Movement], start: Time, end: Time) -> List<Movement> {
   claim result == during(movements, start, end)
 
   movements.filter(movement => happened_between(movement.at, start, end))

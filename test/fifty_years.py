@@ -62,3 +62,8 @@ with open("tankbook.txt", "w") as book:
 
 with_spare, _ = [line.split() for line in run("report").splitlines() if line.startswith("Total")]
 assert with_spare[2:] == oil[2:6] + [f"{float(oil[6]) + 96:.2f}"], with_spare
+
+# A late ticket from it lowers every later stock, and changes no production or loss.
+late = run("ticket", "standing", "spare", "90", "--at", "1970-01-01T12:00")
+assert late.count("produced 11.60 (was 11.60), unexplained loss 0.00 (was 0.00).") == DAYS
+assert "spare not read 6.00 4.00 170.00" in " ".join(late.split()), late[-1000:]
