@@ -157,9 +157,8 @@ ticket or test corrects the stocks that are carried on to later months too.
 
 ## The forecast
 
-You don't write down which tank the wells flow into, so the forecast goes by the tanks' rises. **It can be late just
-after a switch of tanks, or after a wrong amount on a transfer,** and may then show a tank that's filling as "not
-filling".
+You don't write down which tank the wells flow into, so the forecast goes by the tanks' rises in the last day and the
+last week.
 
 The last week is exactly the 7 days up to the last measurement, or the whole last interval if that's longer. An interval
 that's partly inside counts in proportion to its time, and a shorter book uses what it has.
@@ -167,13 +166,23 @@ that's partly inside counts in proportion to its time, and a shorter book uses w
 A tank that's filled by transfers is forecast from that week. Its measured rise in each interval is its oil and water at
 the end, less those at the start, plus its pickups and known losses, or 0 if that's negative. The amounts written on
 transfers play no part. If it received a transfer in two or more intervals that are at least partly in the week, and it
-rose by over a barrel in the week, it's taken to fill at least that fast. That's an average, so the forecast can also be
-late in the first week of such transfers.
+rose by over a barrel in the week, it's taken to fill at least that fast.
 
 After a day without flow, each tank is taken to fill at least as fast as its own liquid rose over the last week. Here an
 interval's rise is of oil and water together, allowing for pickups, known losses and transfers as entered, or 0 if
 that's negative. A day is without flow if no tank rose by over a barrel in it. That day is the last interval, with as
 many before it as it takes to make 20 hours.
+
+**The forecast can still be late,** and may even show a tank that's filling as "not filling":
+
+- Just after a switch of tanks, until a measurement shows the new tank rising by over a barrel.
+- When the wells start again or speed up. The week's average includes its idle days, so a tank with 10 barrels of room
+  that gained 12 on five days of the seven is given 1.1 days, though it takes only 0.8 once the wells run. After an idle
+  week there's no rise to go by at all.
+- In the first week of transfers into a tank, or if it gets them in only one interval a week.
+- After a wrong amount on a transfer, or while a missing ticket hides a tank's rise.
+- For a tank that rose by a barrel or less in the last day, if another rose by more or was misread by that much. That
+  looks like a switch.
 
 ## The book
 
@@ -230,9 +239,12 @@ Proved of the forecast:
   Finding the water's part of it is only tested.
 - A tank that transfers keep filling, as "The forecast" describes, doesn't run over before its forecast if it goes on
   at that week's average measured rise. That rule makes no forecast later, and changes no other tank's.
+- After a day without flow, no tank runs over before its forecast if it goes on as its own liquid rose that week. That
+  rule makes no forecast later, and changes none for a tank that didn't rise.
+- The week in those two rules is exactly as "The forecast" describes. An interval that's partly inside gives its
+  proportion of the rise, rounded up to a hundredth of a barrel.
 
-**For any other tank, the choice of a rate is only tested, and "not filling" can be wrong.** That includes a tank that
-gains a barrel a day or less, and any tank after a day when the wells were off. REVIEWS.md has examples.
+**For any other tank, the choice of a rate is only tested, and "not filling" can be wrong.** "The forecast" lists where.
 
 Proved of sales and statements:
 
@@ -260,7 +272,8 @@ Only tested:
 The tests also compare the report, with each well's barrels, with a simulated lease whose true production is known, with
 and without `same`, and every figure of a statement with a plain model of its rules. A report and a statement are run on
 fifty years of entries. The forecast is compared with simulated tanks that fill steadily or by transfers, and with weeks
-that have switches of tanks, idle wells and wrong amounts on transfers.
+that have switches of tanks, idle wells, misread tapes and wrong amounts on transfers. With unevenly spaced measurements,
+the forecast and the warnings of falling output are compared with a log of each hour's flow.
 
 Checked on every run: measurements are in order of time, and in a total each interval opens with the stock that the
 one before closed with.
