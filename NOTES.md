@@ -2,7 +2,11 @@
 
 ## Open questions for the owner
 
-None.
+1. **When rates skip an interval, should the last week reach further back to make up 7 days?** The ticket says both
+   "exactly the 7 days" and "skipped, as today". It reaches back, so a weekly book with a missing ticket still has a
+   rate.
+2. **Should a tank's own rise in the week skip those intervals too?** It counts them all. Otherwise one tank's missing
+   ticket would hide another's rise, against rule 17.
 
 ## What must always hold
 
@@ -95,7 +99,7 @@ Warnings
 - Rates leave out any interval whose unexplained loss is above both its production and one barrel. A tank's own rise
   in the last day still counts for its forecast, with transfers taken as written.
 - The last week is made up of the intervals that are left, so it reaches back further by the length of those left out.
-  Only a tank's own rise goes by all the intervals.
+  A tank's rise by transfers, or its own after a day without flow, goes by all the intervals.
 - Output, or a well's share, is falling if the last week's rate is 20% or more below that of the 28 days just before.
   That takes at least 7 days to compare with. An interval that's partly in either counts in exact proportion to its
   time, with its wells' barrels and hours. If three or more intervals of the last week were left out for their losses,
