@@ -24,8 +24,11 @@ pub fn latest(record: [Interval], minutes: Int) -> [Interval] {
   }
 
   claim result.size <= record.size and result == record[record.size - result.size..]
-  claim result.size == record.size or length(result) >= minutes
-  claim result.is_empty() or length(result[1..]) < minutes
+  claim result.size == record.size
+    or result.sum(each => each.end.minutes - each.start.minutes) >= minutes
+  claim result.is_empty()
+    or result[1..].sum(each => each.end.minutes - each.start.minutes) < minutes
+  claim result.is_empty() == (record.is_empty() or minutes <= 0)
 
   var first = record.size, covered = 0
   while first > 0 and covered < minutes {
