@@ -160,8 +160,12 @@ ticket or test corrects the stocks that are carried on to later months too.
 You don't write down which tank the wells flow into, so the forecast goes by the tanks' rises in the last day and the
 last week.
 
-The last week is exactly the 7 days up to the last measurement, or the whole last interval if that's longer. An interval
-that's partly inside counts in proportion to its time, and a shorter book uses what it has.
+The last week is the latest 7 days of the record, or the whole last interval if that's longer. An interval that's partly
+inside counts in proportion to its time, rounded up to a hundredth of a barrel, and a shorter book uses what it has.
+
+The wells' flow and the warnings of falling output skip any interval whose unexplained loss is above both its production
+and one barrel, since a ticket is probably missing. Their week reaches back past the skipped intervals to make up its 7
+days. What a tank itself gained or rose is counted in every interval, so its week ends at the last measurement.
 
 A tank that's filled by transfers is forecast from that week. Its measured rise in each interval is its oil and water at
 the end, less those at the start, plus its pickups and known losses, or 0 if that's negative. The amounts written on
