@@ -17,9 +17,11 @@ const sample = """
 
   """
 
-fn with_book(text: Str, scene: fn()) {
-  scenarios.run(main, autostart: false, files: [("tankbook.txt", text)], scene)
+fn with_files(files: [(Str, [u8])], scene: fn()) {
+  scenarios.run(main, autostart: false, files: files, scene)
 }
+
+fn with_book(text: Str, scene: fn()) { with_files([("tankbook.txt", text)], scene) }
 
 // Runs a command that has to succeed.
 fn output(arguments: Str) -> Text {
@@ -71,7 +73,7 @@ test "a reader that goes away ends the tool with 141" with scenarios {
 }
 
 test "the commands write a book from nothing" with scenarios {
-  scenarios.run(main, autostart: false, () => {
+  with_files([], () => {
     for command in [
       "tank north 10ft=120",
       "tank south 5ft=60 10ft=120",
@@ -1036,5 +1038,196 @@ test "a small loss doesn't silence the warning of a breakdown" with scenarios {
       The last interval made 0.00 barrels, where the tests and hours suggest 12.00. Check the wells, and look for a leak.
 
       """
+  })
+}
+
+test "a tank is saved as typed, with its note" with scenarios {
+  with_files([], () => {
+    expect output("tank North 1ft=13.90 15ft=209.50 --note 'by the gate'") == """
+      Saved as line 1: tank North 1ft=13.90 15ft=209.50  # by the gate
+
+      The tanks haven't been measured yet.
+
+      """
+  })
+}
+
+test "a first measurement gives no rate, but a full tank calls for a truck" with scenarios {
+  written = """
+    tank north 15ft=180
+    tank south 1ft=10 11ft=150
+    gauge 2999-01-01T07:00 north=15ft,4in south=6ft,6in  # opening
+
+    """
+  with_book(written.replace("\n", "\r\n"), () => {
+    expect output("status") == """
+      An entry is dated 2999-01-01T07:00, which is in the future. Don't rely on these figures until it or the clock is corrected.
+
+      Measured 2999-01-01T07:00
+      Tank   Depth       Oil  Water   Room  Full
+      north  15ft0in  176.00   4.00   0.00  may be full now. Call a truck!
+      south  6ft0in    75.00   5.00  70.00  no rate to go by yet
+
+      No unexplained losses.
+      No sign of falling output.
+
+      """
+  })
+}
+
+test "a report of one date in another book names an error in a transfer" with scenarios {
+  written = """
+    tank north 15ft=180
+    tank big 15ft=18000
+    gauge 2999-01-01T07:00 north=8ft4in,4in big=1in,0in
+    gauge 2999-01-02T07:00 north=8ft2-1/2in,4in big=1.1in,0in
+    transfer 2999-01-02T10:00 north big 28
+    gauge 2999-01-03T07:00 north=5ft8-1/2in,4in big=1.5in,0in
+    gauge 2999-01-04T07:00 north=same big=1.6in,0in
+    """
+  with_files([("lease/book.txt", written)], () => {
+    expect output("report --book lease/book.txt --from 2999-01-03 --to 2999-01-03") == """
+      Barrels of oil since 2999-01-02T07:00
+      Measured          Opening  Produced  Picked up  Known loss  Unexplained  Closing
+      2999-01-03T07:00   204.50     10.00       0.00        0.00         0.00   214.50
+      Total              204.50     10.00       0.00        0.00         0.00   214.50
+
+      An entry is dated 2999-01-04T07:00, which is in the future. Don't rely on these figures until it or the clock is corrected.
+
+      Measured 2999-01-04T07:00
+      Tank   Depth        Oil  Water      Room  Full
+      north  5ft8.5in   64.50   4.00    111.50  not filling
+      big    0ft1.6in  160.00   0.00  17840.00  in over a year
+
+      Unexplained losses, 1.50 barrels in all:
+        2999-01-02T07:00 to 2999-01-03T07:00: north is 2.00 short, and 2.00 of that is taken to be an error in a transfer.
+        On other dates: 1.50, which a report of those dates lists.
+      No sign of falling output.
+
+      """
+  })
+}
+
+test "falling output is found in the week before a missing ticket" with scenarios {
+  written = """
+    tank big 15ft=18000
+    gauge 2999-01-01T07:00 big=1in,0in
+    gauge 2999-01-08T07:00 big=1.28in,0in
+    gauge 2999-01-15T07:00 big=1.56in,0in
+    gauge 2999-01-22T07:00 big=1.84in,0in
+    gauge 2999-01-29T07:00 big=2.12in,0in
+    gauge 2999-02-05T07:00 big=2.26in,0in
+    gauge 2999-02-12T07:00 big=1.26in,0in
+    """
+  with_book(written, () => {
+    expect output("status") == """
+      An entry is dated 2999-02-12T07:00, which is in the future. Don't rely on these figures until it or the clock is corrected.
+
+      Measured 2999-02-12T07:00
+      Tank  Depth         Oil  Water      Room  Full
+      big   0ft1.26in  126.00   0.00  17874.00  in over a year
+
+      Unexplained losses, 100.00 barrels in all:
+        2999-02-05T07:00 to 2999-02-12T07:00: big is 100.00 short.
+      Output is down 50%, from 4.00 to 2.00 barrels a day.
+
+      """
+  })
+}
+
+test "three large losses in a row are reported as a fall, with a caveat" with scenarios {
+  written = """
+    tank big 15ft=18000
+    gauge 2999-01-01T07:00 big=1in,0in
+    gauge 2999-01-08T07:00 big=1.28in,0in
+    gauge 2999-01-15T07:00 big=1.56in,0in
+    gauge 2999-01-22T07:00 big=1.84in,0in
+    gauge 2999-01-29T07:00 big=2.12in,0in
+    gauge 2999-02-05T07:00 big=1.98in,0in
+    gauge 2999-02-12T07:00 big=1.84in,0in
+    gauge 2999-02-19T07:00 big=1.7in,0in
+    """
+  with_book(written, () => {
+    expect output("status") == """
+      An entry is dated 2999-02-19T07:00, which is in the future. Don't rely on these figures until it or the clock is corrected.
+
+      Measured 2999-02-19T07:00
+      Tank  Depth        Oil  Water      Room  Full
+      big   0ft1.7in  170.00   0.00  17830.00  in over a year
+
+      Unexplained losses, 42.00 barrels in all:
+        2999-01-29T07:00 to 2999-02-05T07:00: big is 14.00 short.
+        2999-02-05T07:00 to 2999-02-12T07:00: big is 14.00 short.
+        2999-02-12T07:00 to 2999-02-19T07:00: big is 14.00 short.
+      Output is down 100%, from 2.00 to 0.00 barrels a day.
+      Missing tickets or a leak may account for some of that. See the unexplained losses.
+
+      """
+  })
+}
+
+test "a tank's own rise counts even in an interval with another tank's missing ticket"
+    with scenarios {
+  written = """
+    tank north 15ft=180
+    tank big 15ft=18000
+    gauge 2999-01-01T07:00 north=170in,0in big=1in,0in
+    gauge 2999-01-02T07:00 north=10in,0in big=1.12in,0in
+    gauge 2999-01-03T07:00 north=10in,0in big=1.12in,0in
+    """
+  with_book(written, () => {
+    expect output("status") == """
+      An entry is dated 2999-01-03T07:00, which is in the future. Don't rely on these figures until it or the clock is corrected.
+
+      Measured 2999-01-03T07:00
+      Tank   Depth         Oil  Water      Room  Full
+      north  0ft10in     10.00   0.00    170.00  not filling
+      big    0ft1.12in  112.00   0.00  17888.00  in over a year
+
+      Unexplained losses, 160.00 barrels in all:
+        2999-01-01T07:00 to 2999-01-02T07:00: north is 160.00 short.
+      No sign of falling output.
+
+      """
+  })
+}
+
+test "a day that's far above the tests is pointed out, and so is a well with no test"
+    with scenarios {
+  written = """
+    tank big 15ft=18000
+    well smith
+    well jones
+    test 2999-01-01T06:00 smith 10
+    gauge 2999-01-01T07:00 big=1in,0in
+    gauge 2999-01-02T07:00 big=1.11in,0in hours smith=12
+    """
+  with_book(written, () => {
+    expect output("") == """
+      An entry is dated 2999-01-02T07:00, which is in the future. Don't rely on these figures until it or the clock is corrected.
+
+      Measured 2999-01-02T07:00
+      Tank  Depth         Oil  Water      Room  Full
+      big   0ft1.11in  111.00   0.00  17889.00  in over a year
+
+      No unexplained losses.
+      The last interval made 11.00 barrels, where the tests and hours suggest 5.00. Check the entries.
+      Well jones gets no share until it has a test.
+
+      """
+  })
+}
+
+test "same is refused for a tank that sent a transfer" with scenarios {
+  written = """
+    tank north 15ft=180
+    tank big 15ft=18000
+    gauge 2026-01-01T07:00 north=100in,4in big=1in,0in
+    transfer 2026-01-01T10:00 north big 20
+    """
+  with_book(written, () => {
+    reason = "tank north had a transfer, so it needs its depths at 2026-01-02T07:00, not 'same'"
+    expect run_command("gauge north=same big=1.2in,0in --at 2026-01-02T07:00")
+      == failure(1, "not saved: line 4 would be wrong: {reason}")
   })
 }
