@@ -5,6 +5,7 @@ import ./decline
 import ./forecast { Outlook }
 import ./ledger { Interval, Period }
 import ./losses
+import ./tank_room
 import ./units { Time, depth_text, minutes_per_day }
 
 const days_of_losses = 30
@@ -42,7 +43,7 @@ fn tanks_text(lease: Book, last: Measurement, outlooks: [Outlook], now: Time) ->
       if is_as_read { depth_text(reading.depth) } else { "not read" },
       "{last.oil[at]}",
       "{last.water[at]}",
-      "{forecast.room(lease, last, at, now)}",
+      "{tank_room.room(lease, last, at, now)}",
       full_text(outlooks[at], now),
     ])
   }
