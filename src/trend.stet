@@ -5,9 +5,20 @@ import ./units { Barrels, minutes_per_day }
 // About how far a careful reading can be off.
 pub const gauge_error: Barrels = 1
 
+// A day's measurement may come a few hours early, and one much shorter is mostly gauge error.
+pub const short_day = 20 * 60
+
 pub const week = 7 * minutes_per_day
 
 pub data Rate { barrels: Barrels, minutes: Int } where minutes > 0
+
+pub fn faster(one: Rate, other: Rate) -> Rate {
+  if i128(one.barrels.units) * other.minutes >= i128(other.barrels.units) * one.minutes {
+    one
+  } else {
+    other
+  }
+}
 
 // A large loss, which is usually a pickup whose ticket hasn't come, can swallow an interval's
 // production. Counting that interval would make the wells look weak, and the tanks slow to fill.
