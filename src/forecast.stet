@@ -13,41 +13,42 @@ part forecast_proofs
 // record shows how fast the tanks fill.
 pub type Outlook = full_in(minutes: Int) | not_filling | unknown
 
+// How fast a tank fills by each of the forecast's rules, or none if the rule doesn't apply to it.
+data Rates {
+  share_of_flow: Rate?,
+  last_day: Rate?,
+  last_hours: Rate?,
+  by_transfers: Rate?,
+  after_idle_day: Rate?,
+}
+
 pub fn outlooks(lease: Book, last: Measurement, record: [Interval], now: Time) -> List<Outlook> {
   claim result.size == lease.tanks.size
   claim every tank, found in result {
     has_room(lease, last, tank, now) or (found is :full_in(left) and left <= 0)
   }
 
-  // Whatever else the record shows, a tank that rose by over a barrel in a last interval of 20
-  // hours or more doesn't run over before its forecast if it keeps on like that.
+  // Whatever else the record shows, a tank that gained over a barrel in a last interval of 20 hours
+  // or more doesn't run over before its forecast if it keeps on like that.
   claim every tank, found in result {
-    if last_day_rise(record, tank) is some(speed) {
-      found is :full_in(left) and (left <= 0 or lasts(lease, last, tank, speed, now, left, 0))
-    }
+    is_in_time(found, last_day_rate_of(record, tank), lease, last, tank, now)
   }
 
-  // Nor does one that rose by over a barrel between measurements of the last 20 hours, if it gains
+  // Nor does one that gained over a barrel between measurements of the last 20 hours, if it gains
   // as much in every 20 hours to come.
   claim every tank, found in result {
-    if late_rise(record, last, tank) is some(speed) {
-      found is :full_in(left) and (left <= 0 or lasts(lease, last, tank, speed, now, left, 0))
-    }
+    is_in_time(found, last_hours_rate_of(record, last, tank), lease, last, tank, now)
   }
 
   // Nor does one that transfers keep filling, if it goes on rising as measured over the last week.
   claim every tank, found in result {
-    if rise_with_transfers(trend.last_week(record), tank) is some(speed) {
-      found is :full_in(left) and (left <= 0 or lasts(lease, last, tank, speed, now, left, 0))
-    }
+    is_in_time(found, transfers_rate_of(trend.last_week(record), tank), lease, last, tank, now)
   }
 
   // After a day without flow, nor does any tank that goes on as its own liquid rose that week.
   claim if is_without_flow(trend.latest(record, 20 * 60), lease.tanks.size) {
     every tank, found in result {
-      if own_rise(trend.last_week(record), tank) is some(speed) {
-        found is :full_in(left) and (left <= 0 or lasts(lease, last, tank, speed, now, left, 0))
-      }
+      is_in_time(found, idle_day_rate_of(trend.last_week(record), tank), lease, last, tank, now)
     }
   }
 
@@ -55,9 +56,50 @@ pub fn outlooks(lease: Book, last: Measurement, record: [Interval], now: Time) -
   last_week = trend.last_week(record)
   is_idle = had_no_flow(trend.latest(record, short_day), lease.tanks.size)
   List.filled_by(lease.tanks.size, tank => {
-    usual = tank_outlook(lease, last, tank, shares.map(all => all[tank]), record, last_week, now)
-    if is_idle { idle_outlook(lease, last, tank, usual, last_week, now) } else { usual }
+    rates = Rates {
+      share_of_flow: shares.map(all => all[tank]),
+      last_day: last_day_rate(record, tank),
+      last_hours: last_hours_rate(record, last, tank),
+      by_transfers: transfers_rate(last_week, tank),
+      after_idle_day: if is_idle { idle_day_rate(last_week, tank) } else { none },
+    }
+
+    soonest_outlook(lease, last, tank, rates, now)
   })
+}
+
+// The flow leaves out days with a missing ticket, so it can be slower than a tank has just filled.
+fn last_day_rate(record: [Interval], tank: Size) -> Rate? {
+  claim if last_day_rate_of(record, tank) is some(rate) { result == rate }
+
+  if_clear(try trend.rate(trend.latest(record, short_day), each => liquid_rise(each, tank)))
+}
+
+// The last hours count by themselves too, since the interval before them may have been long and
+// idle. What they brought is spread over a day.
+fn last_hours_rate(record: [Interval], last: Measurement, tank: Size) -> Rate? {
+  claim result == last_hours_rate_of(record, last, tank)
+
+  last_hours = record.filter(each => last.at.minutes - each.start.minutes < short_day)
+  if_clear(Rate { barrels: last_hours.sum(each => liquid_rise(each, tank)), minutes: short_day })
+}
+
+// A tank that received transfers in more than one of the week's intervals is taken to go on rising
+// as it was measured to, whatever amounts were written.
+fn transfers_rate(last_week: Stretch, tank: Size) -> Rate? {
+  claim result == transfers_rate_of(last_week, tank)
+
+  if last_week.portions.count(each => each.interval.received_transfer[tank]) < 2 { return none }
+  if_clear(try last_week.rate(each => each.measured_rises[tank]))
+}
+
+// A day without flow doesn't show where the flow goes, though a misread tape can make it seem to.
+// So the tank then also goes by its own rise in the last week, however small that was.
+fn idle_day_rate(last_week: Stretch, tank: Size) -> Rate? {
+  claim result == idle_day_rate_of(last_week, tank)
+
+  rate = try last_week.rate(each => each.own_rises[tank])
+  if rate.barrels > 0 { rate } else { none }
 }
 
 fn had_no_flow(day: [Interval], tanks: Size) -> Bool {
@@ -70,68 +112,57 @@ fn had_no_flow(day: [Interval], tanks: Size) -> Bool {
   true
 }
 
-// A day without flow doesn't show where the flow goes, though a misread tape can make it seem to.
-// So the tank also goes by its own rise in the last week, however small that was.
-fn idle_outlook(
-  lease: Book,
-  last: Measurement,
-  tank: Size,
-  usual: Outlook,
-  last_week: Stretch,
-  now: Time,
-) -> Outlook {
-  claim if own_rise(last_week, tank) is some(speed) {
-    result is :full_in(left) and (left <= 0 or lasts(lease, last, tank, speed, now, left, 0))
-  }
-
-  // This never makes the forecast later, and changes it only for a tank that rose.
-  claim if usual is :full_in(latest) { result is :full_in(left) and left <= latest }
-  claim if own_rise(last_week, tank) is none { result == usual }
-
-  own = own_rate(last_week, tank) else return usual
-  sooner(usual, outlook(lease, last, tank, own, now))
+// Returns none if the barrels could be gauge error.
+fn if_clear(rate: Rate) -> Rate? {
+  if rate.barrels > gauge_error { rate } else { none }
 }
 
-// Returns none unless the tank rose.
-fn own_rate(last_week: Stretch, tank: Size) -> Rate? {
-  claim result == own_rise(last_week, tank)
+// Three of the rules measure the wells' flow into the tank, and the fastest is believed.
+fn Rates.flow(self) -> Rate? {
+  claim if @share_of_flow is some(speed) { keeps_up(result, speed) }
+  claim if @last_day is some(speed) { keeps_up(result, speed) }
+  claim if @last_hours is some(speed) { keeps_up(result, speed) }
 
-  rate = try last_week.rate(each => each.own_rises[tank])
-  if rate.barrels > 0 { rate } else { none }
+  at_least(at_least(@share_of_flow, @last_day), @last_hours)
 }
 
-fn tank_outlook(
-  lease: Book,
-  last: Measurement,
-  tank: Size,
-  share: Rate?,
-  record: [Interval],
-  last_week: Stretch,
-  now: Time,
-) -> Outlook {
-  claim if last_day_rise(record, tank) is some(speed) {
-    result is :full_in(left) and (left <= 0 or lasts(lease, last, tank, speed, now, left, 0))
+// The other two rules can only bring the flow's forecast forward. That takes comparing the times:
+// what has flowed in is rounded down, so a slightly faster rate can give a later time.
+fn soonest_outlook(lease: Book, last: Measurement, tank: Size, rates: Rates, now: Time) -> Outlook {
+  claim is_in_time(result, rates.last_day, lease, last, tank, now)
+  claim is_in_time(result, rates.last_hours, lease, last, tank, now)
+  claim is_in_time(result, rates.by_transfers, lease, last, tank, now)
+  claim is_in_time(result, rates.after_idle_day, lease, last, tank, now)
+
+  // Neither rule makes the forecast later, or changes it for a tank that it doesn't apply to.
+  spec usual = outlook(lease, last, tank, rates.flow(), now)
+  spec with_transfers = outlook(lease, last, tank, at_least(rates.flow(), rates.by_transfers), now)
+  claim is_no_later(result, usual) and is_no_later(result, with_transfers)
+  claim result == usual
+    or (rates.by_transfers is not none and result == with_transfers)
+    or (rates.after_idle_day is some(own) and result == outlook(lease, last, tank, own, now))
+
+  flow = rates.flow()
+  var soonest = outlook(lease, last, tank, flow, now)
+  if rates.by_transfers is some(rate) {
+    soonest = sooner(soonest, outlook(lease, last, tank, at_least(flow, rate), now))
   }
 
-  claim if late_rise(record, last, tank) is some(speed) {
-    result is :full_in(left) and (left <= 0 or lasts(lease, last, tank, speed, now, left, 0))
+  if rates.after_idle_day is some(rate) {
+    soonest = sooner(soonest, outlook(lease, last, tank, rate, now))
   }
 
-  claim if rise_with_transfers(last_week, tank) is some(speed) {
-    result is :full_in(left) and (left <= 0 or lasts(lease, last, tank, speed, now, left, 0))
+  soonest
+}
+
+fn at_least(rate: Rate?, minimum: Rate?) -> Rate? {
+  claim if minimum is some(speed) { keeps_up(result, speed) }
+  claim every speed: Rate {
+    if keeps_up(rate, speed) { keeps_up(result, speed) }
   }
 
-  // Transfers never make the forecast later, and change it only for a tank that they keep filling.
-  spec otherwise = outlook(lease, last, tank, fill_rate(share, record, last, tank), now)
-  claim if otherwise is :full_in(latest) { result is :full_in(left) and left <= latest }
-  claim if rise_with_transfers(last_week, tank) is none { result == otherwise }
-
-  flow = fill_rate(share, record, last, tank)
-  by_flow = outlook(lease, last, tank, flow, now)
-  measured = rate_with_transfers(last_week, tank) else return by_flow
-
-  // What has flowed in is rounded down, so a slightly faster rate can give a later time.
-  sooner(by_flow, outlook(lease, last, tank, at_least(flow, measured), now))
+  least = minimum else return rate
+  faster(rate else least, least)
 }
 
 fn sooner(one: Outlook, other: Outlook) -> Outlook {
@@ -139,39 +170,7 @@ fn sooner(one: Outlook, other: Outlook) -> Outlook {
   if one is :full_in(left) and left <= other_left { one } else { other }
 }
 
-// How fast the tank rose in the last week, if it received transfers in more than one interval.
-fn rate_with_transfers(last_week: Stretch, tank: Size) -> Rate? {
-  claim rise_with_transfers(last_week, tank)
-    == if result is some(rate) and rate.barrels > 1 { result } else { none }
-
-  if last_week.portions.count(each => each.interval.received_transfer[tank]) < 2 { return none }
-  last_week.rate(each => each.measured_rises[tank])
-}
-
-// The flow leaves out days with a missing ticket, so it can be slower than a tank's own rise. The
-// last hours count by themselves too, since the interval before them may have been long and idle.
-fn fill_rate(share: Rate?, record: [Interval], last: Measurement, tank: Size) -> Rate? {
-  claim if last_day_rise(record, tank) is some(speed) { keeps_up(result, speed) }
-  claim if late_rise(record, last, tank) is some(speed) { keeps_up(result, speed) }
-  claim if share is some(speed) { keeps_up(result, speed) }
-
-  last_day =
-    trend.rate(trend.latest(record, short_day), each => liquid_rise(each, tank)) else return share
-  last_hours = record.filter(each => last.at.minutes - each.start.minutes < short_day)
-  late = Rate { barrels: last_hours.sum(each => liquid_rise(each, tank)), minutes: short_day }
-  at_least(at_least(share, last_day), late)
-}
-
-// A rise that could be gauge error doesn't count.
-fn at_least(rate: Rate?, rise: Rate) -> Rate? {
-  claim if rise.barrels > 1 { keeps_up(result, rise) }
-  claim every speed: Rate {
-    if keeps_up(rate, speed) { keeps_up(result, speed) }
-  }
-
-  if rise.barrels > gauge_error { faster(rate else rise, rise) } else { rate }
-}
-
+// When the tank will be full at this one rate.
 fn outlook(lease: Book, last: Measurement, tank: Size, rate: Rate?, now: Time) -> Outlook {
   spec is_filling = rate is some(speed) and speed.barrels > 0
   claim (result is :full_in(_)) == (is_filling or not has_room(lease, last, tank, now))

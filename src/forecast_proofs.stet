@@ -20,6 +20,24 @@ spec fn lasts(
   }
 }
 
+// Whether a tank that fills at this rate is forecast to be full before it runs over, or else now.
+spec fn is_in_time(
+  found: Outlook,
+  rate: Rate?,
+  lease: Book,
+  last: Measurement,
+  tank: Int,
+  now: Time,
+) -> Bool {
+  if rate is not some(speed) or speed.barrels <= 0 { return true }
+  found is :full_in(left) and (left <= 0 or lasts(lease, last, tank, speed, now, left, 0))
+}
+
+spec fn is_no_later(found: Outlook, other: Outlook) -> Bool {
+  :full_in(latest) = other else return true
+  found is :full_in(left) and left <= latest
+}
+
 spec fn rise_in(interval: Interval, tank: Int) -> Int {
   gain = interval.tank_gains.get(tank) else return 0
   water = interval.new_water.get(tank) else return 0
@@ -27,21 +45,21 @@ spec fn rise_in(interval: Interval, tank: Int) -> Int {
 }
 
 // How fast the tank rose in a last interval of 20 hours or more, if that was by more than a barrel.
-spec fn last_day_rise(record: [Interval], tank: Int) -> Rate? {
+spec fn last_day_rate_of(record: [Interval], tank: Int) -> Rate? {
   day = record.last() else return none
   minutes = day.end.minutes - day.start.minutes
   if minutes >= 20 * 60 { clear_rate(rise_in(day, tank), minutes) } else { none }
 }
 
 // The same for all the intervals that began within 20 hours of the last measurement.
-spec fn late_rise(record: [Interval], last: Measurement, tank: Int) -> Rate? {
+spec fn last_hours_rate_of(record: [Interval], last: Measurement, tank: Int) -> Rate? {
   late = record.filter(each => last.at.minutes - each.start.minutes < 20 * 60)
   clear_rate(late.sum(each => rise_in(each, tank)), 20 * 60)
 }
 
 // The same for its measured rises in the last week, if it received a transfer in two or more of
 // that week's intervals.
-spec fn rise_with_transfers(last_week: Stretch, tank: Int) -> Rate? {
+spec fn transfers_rate_of(last_week: Stretch, tank: Int) -> Rate? {
   recent = last_week.portions
   if recent.count(each => each.interval.received_transfer.get(tank) == true) < 2 { return none }
   clear_rate(
@@ -58,7 +76,7 @@ spec fn is_without_flow(day: [Interval], tanks: Int) -> Bool {
 }
 
 // How fast the tank's own liquid rose in the last week, if it rose at all.
-spec fn own_rise(last_week: Stretch, tank: Int) -> Rate? {
+spec fn idle_day_rate_of(last_week: Stretch, tank: Int) -> Rate? {
   rise = last_week.portions.sum(each => each.of(each.interval.own_rises.get(tank) else 0).units)
   rising_rate(rise, last_week.portions.sum(each => each.minutes))
 }
