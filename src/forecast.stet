@@ -5,7 +5,7 @@ import ./ledger { Interval }
 import ./tank_room { has_room, is_start, room, room_for_flow, room_from }
 import ./trend { Rate, Stretch, faster, gauge_error, short_day }
 import ./units { Barrels, Time }
-import ./well_flow { liquid_rise }
+import ./well_flow
 
 part forecast_proofs
 
@@ -28,13 +28,13 @@ pub fn outlooks(lease: Book, last: Measurement, record: [Interval], now: Time) -
     has_room(lease, last, tank, now) or (found is :full_in(left) and left <= 0)
   }
 
-  // Whatever else the record shows, a tank that gained over a barrel in a last interval of 20 hours
-  // or more doesn't run over before its forecast if it keeps on like that.
+  // Whatever else the record shows, a tank with over a barrel of inflow in a last interval of 20
+  // hours or more doesn't run over before its forecast if it keeps on like that.
   claim every tank, found in result {
     is_in_time(found, last_day_rate_of(record, tank), lease, last, tank, now)
   }
 
-  // Nor does one that gained over a barrel between measurements of the last 20 hours, if it gains
+  // Nor does one with over a barrel of inflow between measurements of the last 20 hours, if it gets
   // as much in every 20 hours to come.
   claim every tank, found in result {
     is_in_time(found, last_hours_rate_of(record, last, tank), lease, last, tank, now)
@@ -72,7 +72,7 @@ pub fn outlooks(lease: Book, last: Measurement, record: [Interval], now: Time) -
 fn last_day_rate(record: [Interval], tank: Size) -> Rate? {
   claim if last_day_rate_of(record, tank) is some(rate) { result == rate }
 
-  if_clear(try trend.rate(trend.latest(record, short_day), each => liquid_rise(each, tank)))
+  if_clear(try trend.rate(trend.latest(record, short_day), each => each.tanks[tank].inflow()))
 }
 
 // The last hours count by themselves too, since the interval before them may have been long and
@@ -81,7 +81,7 @@ fn last_hours_rate(record: [Interval], last: Measurement, tank: Size) -> Rate? {
   claim result == last_hours_rate_of(record, last, tank)
 
   last_hours = record.filter(each => last.at.minutes - each.start.minutes < short_day)
-  if_clear(Rate { barrels: last_hours.sum(each => liquid_rise(each, tank)), minutes: short_day })
+  if_clear(Rate { barrels: last_hours.sum(each => each.tanks[tank].inflow()), minutes: short_day })
 }
 
 // A tank that received transfers in more than one of the week's intervals is taken to go on rising
@@ -89,8 +89,11 @@ fn last_hours_rate(record: [Interval], last: Measurement, tank: Size) -> Rate? {
 fn transfers_rate(last_week: Stretch, tank: Size) -> Rate? {
   claim result == transfers_rate_of(last_week, tank)
 
-  if last_week.portions.count(each => each.interval.received_transfer[tank]) < 2 { return none }
-  if_clear(try last_week.rate(each => each.measured_rises[tank]))
+  if last_week.portions.count(each => each.interval.tanks[tank].received_transfer) < 2 {
+    return none
+  }
+
+  if_clear(try last_week.rate(each => each.tanks[tank].rise_with_transfers))
 }
 
 // A day without flow doesn't show where the flow goes, though a misread tape can make it seem to.
@@ -98,7 +101,7 @@ fn transfers_rate(last_week: Stretch, tank: Size) -> Rate? {
 fn idle_day_rate(last_week: Stretch, tank: Size) -> Rate? {
   claim result == idle_day_rate_of(last_week, tank)
 
-  rate = try last_week.rate(each => each.own_rises[tank])
+  rate = try last_week.rate(each => each.tanks[tank].rise_without_transfers)
   if rate.barrels > 0 { rate } else { none }
 }
 
@@ -106,7 +109,7 @@ fn had_no_flow(day: [Interval], tanks: Size) -> Bool {
   claim result == is_without_flow(day, tanks)
 
   for tank in 0..tanks {
-    if day.sum(each => each.own_rises[tank]) > gauge_error { return false }
+    if day.sum(each => each.tanks[tank].rise_without_transfers) > gauge_error { return false }
   }
 
   true

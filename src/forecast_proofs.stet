@@ -38,32 +38,34 @@ spec fn is_no_later(found: Outlook, other: Outlook) -> Bool {
   found is :full_in(left) and left <= latest
 }
 
-spec fn rise_in(interval: Interval, tank: Int) -> Int {
-  gain = interval.tank_gains.get(tank) else return 0
-  water = interval.new_water.get(tank) else return 0
-  max(gain.units, 0) + water.units
+spec fn inflow_of(interval: Interval, tank: Int) -> Int {
+  change = interval.tanks.get(tank) else return 0
+  max(change.oil_gain.units, 0) + change.new_water.units
 }
 
-// How fast the tank rose in a last interval of 20 hours or more, if that was by more than a barrel.
+// The rate of the tank's inflow in a last interval of 20 hours or more, if it was over a barrel.
 spec fn last_day_rate_of(record: [Interval], tank: Int) -> Rate? {
   day = record.last() else return none
   minutes = day.end.minutes - day.start.minutes
-  if minutes >= 20 * 60 { clear_rate(rise_in(day, tank), minutes) } else { none }
+  if minutes >= 20 * 60 { clear_rate(inflow_of(day, tank), minutes) } else { none }
 }
 
 // The same for all the intervals that began within 20 hours of the last measurement.
 spec fn last_hours_rate_of(record: [Interval], last: Measurement, tank: Int) -> Rate? {
   late = record.filter(each => last.at.minutes - each.start.minutes < 20 * 60)
-  clear_rate(late.sum(each => rise_in(each, tank)), 20 * 60)
+  clear_rate(late.sum(each => inflow_of(each, tank)), 20 * 60)
 }
 
-// The same for its measured rises in the last week, if it received a transfer in two or more of
+// The same for its rise with transfers in the last week, if it received one in two or more of
 // that week's intervals.
 spec fn transfers_rate_of(last_week: Stretch, tank: Int) -> Rate? {
   recent = last_week.portions
-  if recent.count(each => each.interval.received_transfer.get(tank) == true) < 2 { return none }
+  if recent.count(each => each.interval.tanks.get(tank)?.received_transfer == true) < 2 {
+    return none
+  }
+
   clear_rate(
-    recent.sum(each => each.of(each.interval.measured_rises.get(tank) else 0).units),
+    recent.sum(each => each.of(each.interval.tanks.get(tank)?.rise_with_transfers else 0).units),
     recent.sum(each => each.minutes),
   )
 }
@@ -71,23 +73,25 @@ spec fn transfers_rate_of(last_week: Stretch, tank: Int) -> Rate? {
 // Whether no tank's own liquid rose by over a barrel in these intervals.
 spec fn is_without_flow(day: [Interval], tanks: Int) -> Bool {
   every tank in 0..tanks {
-    day.sum(each => (each.own_rises.get(tank) else 0).units) <= 100
+    day.sum(each => (each.tanks.get(tank)?.rise_without_transfers else 0).units) <= 100
   }
 }
 
 // How fast the tank's own liquid rose in the last week, if it rose at all.
 spec fn idle_day_rate_of(last_week: Stretch, tank: Int) -> Rate? {
-  rise = last_week.portions.sum(each => each.of(each.interval.own_rises.get(tank) else 0).units)
+  rise = last_week.portions.sum(
+    each => each.of(each.interval.tanks.get(tank)?.rise_without_transfers else 0).units
+  )
   rising_rate(rise, last_week.portions.sum(each => each.minutes))
 }
 
-spec fn clear_rate(rise: Int, minutes: Int) -> Rate? {
-  if rise > 100 { rising_rate(rise, minutes) } else { none }
+spec fn clear_rate(amount: Int, minutes: Int) -> Rate? {
+  if amount > 100 { rising_rate(amount, minutes) } else { none }
 }
 
-spec fn rising_rate(rise: Int, minutes: Int) -> Rate? {
-  if 0 < rise <= Int.max_value() and 0 < minutes <= Int.max_value() {
-    Rate { barrels: Barrels.units(rise), minutes }
+spec fn rising_rate(amount: Int, minutes: Int) -> Rate? {
+  if 0 < amount <= Int.max_value() and 0 < minutes <= Int.max_value() {
+    Rate { barrels: Barrels.units(amount), minutes }
   } else {
     none
   }

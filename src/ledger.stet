@@ -3,6 +3,7 @@
 import time { Date }
 import ./balance { Balance, Movement }
 import ./book { Book, Measurement }
+import ./tank_change { TankChange }
 import ./units { Barrels, Time }
 import ./wells { Run, Well }
 
@@ -13,12 +14,8 @@ pub type Interval {
   pub readonly start: Time,
   pub readonly end: Time,
   pub readonly balance: Balance,
-  pub readonly tank_gains: List<Barrels>,  // for each tank, and negative if it's short
-  pub readonly measured_rises: List<Barrels>,  // in each tank's liquid, wherever that came from
-  pub readonly own_rises: List<Barrels>,  // the same, allowing for transfers as they were written
-  pub readonly received_transfer: List<Bool>,  // for each tank
-  pub readonly new_water: List<Barrels>,  // for each tank
-  pub readonly runs: List<Run>,  // for each well
+  pub readonly tanks: List<TankChange>,
+  pub readonly runs: List<Run>,         // for each well
   pub readonly shares: List<Barrels>?,  // for each well, or none if the production can't be shared
 }
   claim (@shares is none) == wells.is_unshareable(@balance.production, @runs)
@@ -26,8 +23,8 @@ pub type Interval {
 
 pub fn Interval.minutes(self) -> Int { @end.minutes - @start.minutes }
 
-// If so, tank_gains are only as good as the amount written.
-pub fn Interval.has_transfer(self) -> Bool { @received_transfer.has(true) }
+// If so, each tank's inflow is only as good as the amount written.
+pub fn Interval.has_transfer(self) -> Bool { @tanks.any(tank => tank.received_transfer) }
 
 // Each well's share, and then what's unshared.
 pub fn Interval.production_by_well(self) -> List<Barrels> {
@@ -75,20 +72,6 @@ fn balance_between(earlier: Measurement, later: Measurement, movements: [Movemen
   balance.settle(earlier.oil, later.oil, movements_between(movements, earlier.at, later.at))
 }
 
-// Water that's drained isn't written down, so only a rise tells anything.
-fn water_rise(earlier: Measurement, later: Measurement, tank: Size) -> Barrels {
-  if earlier.readings[tank] is none { 0 } else { max(later.water[tank] - earlier.water[tank], 0) }
-}
-
-// How far each tank's oil and water rose together, given what it gained in oil. What a tank held
-// when it joined isn't a rise.
-fn liquid_rises(earlier: Measurement, later: Measurement, oil: [Barrels]) -> List<Barrels> {
-  List.filled_by(oil.size, tank => {
-    water = later.water[tank] - earlier.water[tank]
-    if earlier.readings[tank] is none { 0 } else { max(oil[tank] + water, 0) }
-  })
-}
-
 spec fn has_each_wells_run(interval: Interval, lease_wells: [Well], later: Measurement) -> Bool {
   interval.runs.size == lease_wells.size and every at, well in lease_wells {
     at < later.pumped.size
@@ -101,41 +84,17 @@ fn Interval.new(book: Book, earlier: Measurement, later: Measurement) -> Interva
   claim result.balance == balance_between(earlier, later, book.movements)
   claim has_measured_oil(result, earlier, later, book.movements)
   claim has_each_wells_run(result, book.wells, later)
-  claim has_each_tanks_rise(result, earlier, later, book.movements)
-  claim result.tank_gains.size == earlier.oil.size and every tank, gain in result.tank_gains {
-    gain.units == balance.written_gain_of(
-      earlier.oil,
-      later.oil,
-      during(book.movements, earlier.at, later.at),
-      tank,
-    )
-  }
+  claim has_each_tanks_change(result, earlier, later, book.movements)
 
   movements = movements_between(book.movements, earlier.at, later.at)
   oil = balance_between(earlier, later, movements)
-  tank_gains = balance.gains_as_written(earlier.oil, later.oil, movements)
-  measured_rises = liquid_rises(earlier, later, balance.gains(earlier.oil, later.oil, movements))
-  own_rises = liquid_rises(earlier, later, tank_gains)
-  received_transfer =
-    List.filled_by(book.tanks.size, tank => movements.any(each => each.kind == :transfer(tank)))
-  new_water = List.filled_by(book.tanks.size, tank => water_rise(earlier, later, tank))
+  tanks = tank_change.of_each_tank(earlier, later, movements)
   runs = List.filled_by(
     book.wells.size,
     at => book.wells[at].run(earlier.at, later.at, later.pumped[at]),
   )
   shares = wells.share(oil.production, runs)
-  Interval {
-    start: earlier.at,
-    end: later.at,
-    balance: oil,
-    tank_gains,
-    measured_rises,
-    own_rises,
-    received_transfer,
-    new_water,
-    runs,
-    shares,
-  }
+  Interval { start: earlier.at, end: later.at, balance: oil, tanks, runs, shares }
 }
 
 pub fn intervals(book: Book) -> List<Interval> {
@@ -151,7 +110,7 @@ pub fn intervals(book: Book) -> List<Interval> {
   claim every i, interval in result { has_each_wells_run(interval, book.wells, measured[i + 1]) }
 
   claim every i, interval in result {
-    has_each_tanks_rise(interval, measured[i], measured[i + 1], book.movements)
+    has_each_tanks_change(interval, measured[i], measured[i + 1], book.movements)
   }
 
   claim every i, interval in result {

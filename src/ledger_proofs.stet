@@ -1,4 +1,4 @@
-// Which interval a pickup counts in, and what an interval shows of each tank's rise.
+// Which interval a pickup counts in, and what each interval has to hold.
 part of ledger
 
 pub spec fn during(movements: [Movement], start: Time, end: Time) -> [Movement] {
@@ -93,36 +93,13 @@ pub proof fn sales_change_no_interval(lease: Book, resold: Book) {
   claim intervals(lease) == intervals(resold)
 }
 
-spec fn liquid_rise_of(earlier: Measurement, later: Measurement, tank: Int, oil: Int) -> Int {
-  if not 0 <= tank < min(earlier.readings.size, min(earlier.water.size, later.water.size)) {
-    return 0
-  }
-
-  if earlier.readings[tank] is none { return 0 }
-  max(oil + later.water[tank].units - earlier.water[tank].units, 0)
-}
-
-// Whether the interval has each tank's measured rise and its own, and knows which received
-// transfers.
-spec fn has_each_tanks_rise(
+spec fn has_each_tanks_change(
   interval: Interval,
   earlier: Measurement,
   later: Measurement,
   movements: [Movement],
 ) -> Bool {
-  entered = during(movements, earlier.at, later.at)
-  (every tank, rise in interval.measured_rises {
-    oil = balance.gain_of(earlier.oil, later.oil, entered, tank)
-    rise.units == liquid_rise_of(earlier, later, tank, oil)
-  })
-    and interval.own_rises.size == earlier.oil.size
-    and (every tank, rise in interval.own_rises {
-      oil = balance.written_gain_of(earlier.oil, later.oil, entered, tank)
-      rise.units == liquid_rise_of(earlier, later, tank, oil)
-    })
-    and every tank, received in interval.received_transfer {
-      received == entered.any(each => each.kind is :transfer(to) and to == tank)
-    }
+  tank_change.has_each_tank(interval.tanks, earlier, later, during(movements, earlier.at, later.at))
 }
 
 // A well's share in hundredths of a barrel, or in the row after the wells, what's unshared.

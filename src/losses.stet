@@ -4,7 +4,7 @@ import ./ledger { Interval, Period }
 
 // Lists the period's losses, and adds up the rest so that none drops out of sight.
 pub fn text(record: [Interval], tanks: [Tank], period: Period) -> Text {
-  listed = record.filter(each => period.has(each) and each.tank_gains.any(gain => gain < 0))
+  listed = record.filter(each => period.has(each) and each.tanks.any(tank => tank.oil_gain < 0))
   total = record.sum(each => each.balance.unexplained_loss)
   unlisted = total - listed.sum(each => each.balance.unexplained_loss)
 
@@ -26,12 +26,14 @@ pub fn text(record: [Interval], tanks: [Tank], period: Period) -> Text {
 
 fn describe(interval: Interval, tanks: [Tank]) -> Text {
   var short_tanks = List<Text>()
-  for at, gain in interval.tank_gains {
-    if gain < 0 { short_tanks.push("{tanks[at].name} is {-gain} short") }
+  for at, change in interval.tanks {
+    if change.oil_gain < 0 {
+      short_tanks.push("{tanks[at].name} is {-change.oil_gain} short")
+    }
   }
 
   lost = interval.balance.unexplained_loss
-  moved = interval.tank_gains.sum(gain => max(-gain, 0)) - lost
+  moved = interval.tanks.sum(change => max(-change.oil_gain, 0)) - lost
   ending = if moved > 0 {
     ", and {moved} of that is taken to be an error in a transfer"
   } else {

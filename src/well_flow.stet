@@ -12,7 +12,7 @@ pub fn tank_shares(record: [Interval]) -> List<Rate>? {
   last_day = trend.latest(usable, short_day)
   flow = faster(try last_week.rate(liquid_made), try trend.rate(last_day, liquid_made))
 
-  // Tanks are often switched as a truck comes, so a clear rise counts even beside a missing ticket.
+  // Tanks are often switched as a truck comes, so a clear flow counts even beside a missing ticket.
   newest = trend.latest(record, short_day)
   guide = if newest.sum(liquid_made) > gauge_error {
     trend.whole(newest)
@@ -26,38 +26,34 @@ pub fn tank_shares(record: [Interval]) -> List<Rate>? {
   // tank gets no less than in the last interval with a clear flow, or the last without a transfer.
   flowing = trend.latest(record, week).filter(each => liquid_made(each) > gauge_error)
   without_transfers = flowing.filter(each => not each.has_transfer())
-  List.filled_by(record[0].tank_gains.size, tank => {
+  List.filled_by(record[0].tanks.size, tank => {
     latest = share_by(trend.whole(flowing.last_items(1)), flow, tank)
     surest = share_by(trend.whole(without_transfers.last_items(1)), flow, tank)
     faster(share_by(guide, flow, tank), faster(latest, surest))
   })
 }
 
-// The tank's part of the flow, if that's divided as the tanks' rises were in this stretch.
+// The tank's part of the flow, if that's divided as the tanks' inflow was in this stretch.
 fn share_by(guide: Stretch, flow: Rate, tank: Size) -> Rate {
-  all = guide.total(each => each.tank_gains.sum(gain => max(gain, 0)) + each.new_water.sum())
-  part_of(flow, guide.total(each => liquid_rise(each, tank)), all)
+  all = guide.total(each => each.tanks.sum(change => change.inflow()))
+  part_of(flow, guide.total(each => each.tanks[tank].inflow()), all)
 }
 
-fn part_of(flow: Rate, rise: Barrels, all: Barrels) -> Rate {
-  claim if 0 < rise <= all and flow.barrels >= 0 {
+fn part_of(flow: Rate, inflow: Barrels, all: Barrels) -> Rate {
+  claim if 0 < inflow <= all and flow.barrels >= 0 {
     result.minutes == flow.minutes
-      and result.barrels.units * all.units >= flow.barrels.units * rise.units
+      and result.barrels.units * all.units >= flow.barrels.units * inflow.units
   }
 
-  if rise <= 0 { return Rate { ..flow, barrels: 0 } }
+  if inflow <= 0 { return Rate { ..flow, barrels: 0 } }
   Rate {
     ..flow,
-    barrels: flow.barrels.mul_div(rise.units, all.units, :ceiling)
+    barrels: flow.barrels.mul_div(inflow.units, all.units, :ceiling)
       else panic("a part is no more than the whole"),
   }
 }
 
 // Water isn't production, but it fills a tank just the same.
 fn liquid_made(interval: Interval) -> Barrels {
-  interval.balance.production + interval.new_water.sum()
-}
-
-pub fn liquid_rise(interval: Interval, tank: Size) -> Barrels {
-  max(interval.tank_gains[tank], 0) + interval.new_water[tank]
+  interval.balance.production + interval.tanks.sum(tank => tank.new_water)
 }
