@@ -91,7 +91,7 @@ pub spec fn has_its_repeats(measurements: [Measurement], movements: [Movement]) 
 }
 
 // Whether both tanks of a transfer were really read at the end of its interval, if that has ended.
-spec fn is_in_plain_sight(movement: Movement, measurements: [Measurement]) -> Bool {
+spec fn is_not_hidden_by_same(movement: Movement, measurements: [Measurement]) -> Bool {
   :transfer(to) = movement.kind else return true
   every i in 1..measurements.size {
     if measurements[i - 1].at.minutes < movement.at.minutes <= measurements[i].at.minutes {
@@ -129,7 +129,7 @@ pub fn parse(text: Str) -> Book {
 
   // No transfer is hidden by a `same`, where its oil would become production.
   claim if succeeds {
-    every movement in result.movements { is_in_plain_sight(movement, result.measurements) }
+    every movement in result.movements { is_not_hidden_by_same(movement, result.measurements) }
   }
 
   // No entry takes more oil off the lease than its tank can hold.
@@ -146,8 +146,12 @@ pub fn parse(text: Str) -> Book {
   lines = read_lines(text)
   tanks = read_tanks(lines)
   wells = read_wells(lines)
-  measurements = read_measurements(lines, tanks, wells)
-  movements = read_movements(lines, tanks, measurements)
+
+  // What a `same` holds depends on the movements, which can only be checked against measurements.
+  movements = read_movements(lines, tanks)
+  measurements = read_measurements(lines, tanks, wells, movements)
+  check_movements(lines, tanks, measurements)
+
   tickets = read_tickets(lines)
   prove every start: Time, end: Time {
     sales.gross_between(tickets, start, end) == ledger.pickups_between(movements, start, end)
@@ -297,13 +301,18 @@ spec fn measurement_of(written: Entry, tanks: [Tank], wells: [Well]) -> Measurem
   some(measure(gauge, tanks, wells)) catch _ { none }
 }
 
-fn read_measurements(lines: [Line], tanks: [Tank], wells: [Well]) -> List<Measurement> {
+fn read_measurements(
+  lines: [Line],
+  tanks: [Tank],
+  wells: [Well],
+  movements: [Movement],
+) -> List<Measurement> {
   claim if succeeds {
     every measurement in result { follows_tables(measurement, tanks) }
   }
 
   claim if succeeds { has_each_gauge(result, lines, tanks, wells) }
-  claim if succeeds { has_its_repeats(result, movements_of(lines, tanks)) }
+  claim if succeeds { has_its_repeats(result, movements) }
 
   var numbered = List<(Int, Measurement)>()
   for done, line in lines {
@@ -325,9 +334,7 @@ fn read_measurements(lines: [Line], tanks: [Tank], wells: [Well]) -> List<Measur
     lines.filter_map(line => measurement_of(line.entry, tanks, wells)),
   )
 
-  // These can't be checked without the measurements, so `read_movements` refuses a wrong one later.
-  unchecked = lines.filter_map(line => movement_in(line.entry, tanks) catch _ { none })
-  measurements = fill_in_repeats(numbered, tanks, unchecked)
+  measurements = fill_in_repeats(numbered, tanks, movements)
   for i in 1..measurements.size {
     (earlier_line, later_line) = (numbered[i - 1].0, numbered[i].0)
     earlier = measurements[i - 1]
@@ -523,19 +530,27 @@ spec fn movements_of(lines: [Line], tanks: [Tank]) -> [Movement] {
   lines.filter_map(line => movement_in(line.entry, tanks) catch _ { none })
 }
 
-fn read_movements(lines: [Line], tanks: [Tank], measurements: [Measurement]) -> List<Movement> {
-  // No ticket, transfer or loss is dropped, and none is counted twice.
-  claim if succeeds { result == movements_of(lines, tanks) }
+// This leaves out an entry that names an unknown tank. `check_movements` refuses that, so that a
+// wrong measurement is reported first, and then the first wrong movement, whatever is wrong with
+// it.
+fn read_movements(lines: [Line], tanks: [Tank]) -> List<Movement> {
+  claim result == movements_of(lines, tanks)
+
+  lines.filter_map(line => movement_in(line.entry, tanks) catch _ { none })
+}
+
+fn check_movements(lines: [Line], tanks: [Tank], measurements: [Measurement]) {
+  // So no ticket, transfer or loss was left out.
   claim if succeeds {
     every line in lines { movement_in(line.entry, tanks) returns _ }
   }
 
   claim if succeeds {
-    every movement in result { fits_its_tank(movement, tanks) }
+    every movement in movements_of(lines, tanks) { fits_its_tank(movement, tanks) }
   }
 
   claim if succeeds and is_in_order(measurements) {
-    every movement in result { is_in_plain_sight(movement, measurements) }
+    every movement in movements_of(lines, tanks) { is_not_hidden_by_same(movement, measurements) }
   }
 
   var ticket_lines = Map<Text, Int>(), movement_lines = Map<Movement, Int>()
@@ -558,8 +573,6 @@ fn read_movements(lines: [Line], tanks: [Tank], measurements: [Measurement]) -> 
       movement_lines[movement] = line.number
     })
   }
-
-  movement_lines.keys()
 }
 
 spec fn is_written_as(movement: Movement, written: Entry, tanks: [Tank]) -> Bool {
@@ -606,7 +619,7 @@ fn movement_in(written: Entry, tanks: [Tank]) -> Movement? {
 
 fn check_movement(movement: Movement, tanks: [Tank], measurements: [Measurement]) {
   claim if succeeds { fits_its_tank(movement, tanks) }
-  claim if succeeds and is_in_order(measurements) { is_in_plain_sight(movement, measurements) }
+  claim if succeeds and is_in_order(measurements) { is_not_hidden_by_same(movement, measurements) }
 
   next = measurements.partition_point(measurement => measurement.at < movement.at)
   if next == 0 {
