@@ -1,5 +1,5 @@
 // Adds an entry to the book's text, if the book is still sound with it.
-import ./book { BadLine, Book }
+import ./book { Book }
 import ./entry { Entry, refusal }
 import ./units { Time }
 

@@ -1,13 +1,14 @@
 // The whole book, with its entries checked against each other. They may be written in any order.
 import ./balance { Kind, Movement }
-import ./entry { Entry, Gauge, Refusal, WrittenReading, refusal }
+import ./book/lines { Line, on_line, read_lines }
+import ./book/tanks { Tank, find_tank, read_tanks }
+import ./book/tested_wells { find_well, has_own_tests, read_wells }
+import ./entry { Entry, Gauge, WrittenReading, refusal }
 import ./ledger
 import ./sales { Ticket }
-import ./tank_table { Reading, TankTable }
+import ./tank_table { Reading }
 import ./units { Minutes, Time, Volume, depth_text, hours_text }
-import ./wells { Well, WellTest }
-
-pub data Tank { name: Text, tank_table: TankTable }
+import ./wells { Well }
 
 // A tank that was left out has no reading, and holds nothing. One that's `same` has its last real
 // reading, and less oil than that shows if any has been taken since.
@@ -40,10 +41,6 @@ pub spec fn Book.has_sound_tickets(self) -> Bool {
     sales.gross_between(@tickets, start, end) == ledger.pickups_between(@movements, start, end)
   }
 }
-
-pub data BadLine { number: Int, reason: Text }
-
-data Line { number: Int, entry: Entry }
 
 // Whether each tank's water is what its own table gives for its reading. So is its oil, or for a
 // tank that's `same`, no more than that.
@@ -160,100 +157,6 @@ pub fn parse(text: Str) -> Book {
   }
 
   Book { tanks, wells, measurements, movements, tickets }
-}
-
-fn on_line<T>(number: Int, work: fn() -> T fails Refusal) -> T {
-  work() catch e { fail BadLine { number, reason: e.reason } }
-}
-
-fn read_lines(text: Str) -> List<Line> {
-  var lines = List<Line>()
-  for index, line in text.trim_prefix("\u{feff}").lines() {
-    (before_comment, comment) = line.cut('#')
-    on_line(index + 1, () => check_comment(comment else ""))
-    words = before_comment.words().list()
-    if words.is_empty() { continue }
-    lines.push(Line { number: index + 1, entry: on_line(index + 1, () => entry.parse(words)) })
-  }
-
-  lines
-}
-
-// An editor may show what follows one of these as a line of its own, where it would look entered.
-fn check_comment(comment: Str) {
-  if comment.trim_end().chars
-      .any(c => c is '\r' | '\u{b}' | '\u{c}' | '\u{85}' | '\u{2028}' | '\u{2029}') {
-    fail refusal("the comment runs on past a line break of the wrong kind. Retype that break")
-  }
-}
-
-fn read_tanks(lines: [Line]) -> List<Tank> {
-  var tanks = List<Tank>()
-  for line in lines {
-    :tank(name, tank_table) = line.entry else continue
-    if tanks.any(tank => tank.name == name) {
-      fail BadLine { number: line.number, reason: "there's already a tank named {name}" }
-    }
-
-    tanks.push(Tank { name, tank_table })
-  }
-
-  tanks
-}
-
-fn find_tank(tanks: [Tank], name: Str) -> Size {
-  tanks.find_where(tank => tank.name == name) else fail refusal("there's no tank named {name}")
-}
-
-spec fn has_own_tests(wells: [Well], lines: [Line]) -> Bool {
-  every well in wells {
-    well.tests == lines.filter_map(line => test_of(line.entry, well.name))
-  }
-}
-
-spec fn test_of(written: Entry, well: Str) -> WellTest? {
-  if written is :well_test(at, name, per_day) and name == well {
-    WellTest { at, per_day }
-  } else {
-    none
-  }
-}
-
-fn read_wells(lines: [Line]) -> List<Well> {
-  // A well has all of its own tests, and no other well's.
-  claim if succeeds { has_own_tests(result, lines) }
-
-  var wells = List<Well>()
-  for line in lines {
-    invariant every i, well in wells {
-      well.tests.is_empty() and every j in 0..i { wells[j].name != well.name }
-    }
-
-    :well(name) = line.entry else continue
-    if wells.any(well => well.name == name) {
-      fail BadLine { number: line.number, reason: "there's already a well named {name}" }
-    }
-
-    wells.push(Well { name, tests: [] })
-  }
-
-  for done, line in lines {
-    invariant has_own_tests(wells, lines[..done])
-
-    :well_test(at, name, per_day) = line.entry else continue
-    on_line(line.number, () => {
-      index = find_well(wells, name)
-      edit tests = wells[index].tests
-      if tests.any(each => each.at == at) { fail refusal("well {name} was already tested at {at}") }
-      tests.push(WellTest { at, per_day })
-    })
-  }
-
-  wells
-}
-
-fn find_well(wells: [Well], name: Str) -> Size {
-  wells.find_where(well => well.name == name) else fail refusal("there's no well named {name}")
 }
 
 spec fn Measurement.written_reading(self, tank: Int) -> WrittenReading? {

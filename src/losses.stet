@@ -1,5 +1,5 @@
 // Tells where oil went missing.
-import ./book { Tank }
+import ./book/tanks { Tank }
 import ./ledger { Interval, Period }
 
 // Lists the period's losses, and adds up the rest so that none drops out of sight.

@@ -1,4 +1,5 @@
 import time
+import ./book
 
 fn losses(added: Str, period: Period = Period { from: none, to: none }) -> Text {
   lease = book.parse("""

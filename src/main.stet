@@ -5,7 +5,8 @@ import system
 import time { Date, YearMonth }
 import zone
 import ./addition { Addition }
-import ./book { BadLine }
+import ./book
+import ./book/lines { BadLine }
 import ./entry { Refusal }
 import ./ledger { Period }
 import ./report
