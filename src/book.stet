@@ -1,8 +1,12 @@
 // The whole book, with its entries checked against each other. They may be written in any order.
-import ./balance { Kind, Movement }
+import ./balance { Movement }
 import ./book/lines { Line, on_line, read_lines }
+import ./book/movements {
+  check_movements, fits_its_tank, is_not_hidden_by_same, movements_of, read_movements,
+}
 import ./book/tanks { Tank, find_tank, read_tanks }
 import ./book/tested_wells { find_well, has_own_tests, read_wells }
+import ./book/tickets { has_each_ticket, has_own_sales, read_tickets, tickets_are_the_pickups }
 import ./entry { Entry, Gauge, WrittenReading, refusal }
 import ./ledger
 import ./sales { Ticket }
@@ -85,28 +89,6 @@ pub spec fn has_its_repeats(measurements: [Measurement], movements: [Movement]) 
       measurement.repeats(before, ledger.during(movements, before.at, measurement.at))
     }
   }
-}
-
-// Whether both tanks of a transfer were really read at the end of its interval, if that has ended.
-spec fn is_not_hidden_by_same(movement: Movement, measurements: [Measurement]) -> Bool {
-  :transfer(to) = movement.kind else return true
-  every i in 1..measurements.size {
-    if measurements[i - 1].at.minutes < movement.at.minutes <= measurements[i].at.minutes {
-      measurements[i].is_repeated.get(movement.tank) == false
-        and measurements[i].is_repeated.get(to) == false
-    }
-  }
-}
-
-spec fn is_in_order(measurements: [Measurement]) -> Bool {
-  every i in 1..measurements.size { measurements[i - 1].at.minutes < measurements[i].at.minutes }
-}
-
-// All but a transfer takes oil off the lease, and so can add its barrels to production.
-spec fn fits_its_tank(movement: Movement, tanks: [Tank]) -> Bool {
-  movement.kind is :transfer(_)
-    or (tanks.get(movement.tank) is some(tank)
-      and movement.barrels <= tank.tank_table.top().barrels)
 }
 
 // Fails with a line that's wrong. No entry is ever skipped, since the totals would then be wrong.
@@ -426,228 +408,5 @@ fn check_hours(earlier: Measurement, later: Measurement, wells: [Well]) {
         "well {well.name} can't pump {hours_text(minutes)} hours in {hours_text(elapsed)}"
       )
     }
-  }
-}
-
-spec fn movements_of(lines: [Line], tanks: [Tank]) -> [Movement] {
-  lines.filter_map(line => movement_in(line.entry, tanks) catch _ { none })
-}
-
-// This leaves out an entry that names an unknown tank. `check_movements` refuses that, so that a
-// wrong measurement is reported first, and then the first wrong movement, whatever is wrong with
-// it.
-fn read_movements(lines: [Line], tanks: [Tank]) -> List<Movement> {
-  claim result == movements_of(lines, tanks)
-
-  lines.filter_map(line => movement_in(line.entry, tanks) catch _ { none })
-}
-
-fn check_movements(lines: [Line], tanks: [Tank], measurements: [Measurement]) {
-  // So no ticket, transfer or loss was left out.
-  claim if succeeds {
-    every line in lines { movement_in(line.entry, tanks) returns _ }
-  }
-
-  claim if succeeds {
-    every movement in movements_of(lines, tanks) { fits_its_tank(movement, tanks) }
-  }
-
-  claim if succeeds and is_in_order(measurements) {
-    every movement in movements_of(lines, tanks) { is_not_hidden_by_same(movement, measurements) }
-  }
-
-  var ticket_lines = Map<Text, Int>(), movement_lines = Map<Movement, Int>()
-  for line in lines {
-    on_line(line.number, () => {
-      if line.entry is :ticket(_, number, _, _) {
-        if ticket_lines.get(number) is some(first) {
-          fail refusal("ticket {number} is already on line {first}")
-        }
-
-        ticket_lines[number] = line.number
-      }
-
-      movement = movement_in(line.entry, tanks) else return
-      if movement_lines.get(movement) is some(first) {
-        fail refusal("line {first} already has the same time, tank and barrels")
-      }
-
-      check_movement(movement, tanks, measurements)
-      movement_lines[movement] = line.number
-    })
-  }
-}
-
-spec fn is_written_as(movement: Movement, written: Entry, tanks: [Tank]) -> Bool {
-  if movement.tank >= tanks.size { return false }
-  tank = tanks[movement.tank].name
-  (at, barrels) = (movement.at, movement.barrels)
-  match movement.kind {
-    :pickup => written is :ticket(_, number, _, _) and written == :ticket(at, number, tank, barrels)
-    :known_loss => written == :loss(at, tank, barrels)
-    :transfer(to) => to < tanks.size and written == :transfer(at, tank, tanks[to].name, barrels)
-  }
-}
-
-fn movement_in(written: Entry, tanks: [Tank]) -> Movement? {
-  claim if succeeds {
-    (result is not none)
-      == (written is :ticket(_, _, _, _) | :loss(_, _, _) | :transfer(_, _, _, _))
-  }
-
-  claim if succeeds and result is some(movement) { is_written_as(movement, written, tanks) }
-
-  match written {
-    :ticket(at, _, tank, barrels) => Movement {
-      at,
-      tank: find_tank(tanks, tank),
-      barrels,
-      kind: :pickup,
-    }
-    :loss(at, tank, barrels) => Movement {
-      at,
-      tank: find_tank(tanks, tank),
-      barrels,
-      kind: :known_loss,
-    }
-    :transfer(at, from, to, barrels) => Movement {
-      at,
-      tank: find_tank(tanks, from),
-      barrels,
-      kind: :transfer(find_tank(tanks, to)),
-    }
-    :tank(_, _) | :well(_) | :well_test(_, _, _) | :gauge(_) | :sale(_, _) => none
-  }
-}
-
-fn check_movement(movement: Movement, tanks: [Tank], measurements: [Measurement]) {
-  claim if succeeds { fits_its_tank(movement, tanks) }
-  claim if succeeds and is_in_order(measurements) { is_not_hidden_by_same(movement, measurements) }
-
-  next = measurements.partition_point(measurement => measurement.at < movement.at)
-  if next == 0 {
-    fail refusal("the tanks weren't measured before {movement.at}")
-  }
-
-  around = measurements[next - 1..].first_items(2)
-  check_is_measured(movement.tank, tanks, around)
-
-  from = tanks[movement.tank]
-  match movement.kind {
-    :pickup | :known_loss => if movement.barrels > from.tank_table.top().barrels {
-      fail refusal("tank {from.name} holds only {from.tank_table.top().barrels} barrels")
-    }
-    :transfer(to) => {
-      if to == movement.tank { fail refusal("a transfer needs two different tanks") }
-      check_is_measured(to, tanks, around)
-      if measurements.get(next) is some(after) {
-        check_is_really_read(movement.tank, tanks, after)
-        check_is_really_read(to, tanks, after)
-      }
-    }
-  }
-}
-
-fn check_is_measured(tank: Size, tanks: [Tank], measurements: [Measurement]) {
-  if measurements.first_where(measurement => measurement.readings[tank] is none) is some(without) {
-    fail refusal("tank {tanks[tank].name} wasn't measured at {without.at}")
-  }
-}
-
-// If `same` hid either end of a transfer, the oil that moved would count as production, in that
-// interval or when the tank is next read.
-fn check_is_really_read(tank: Size, tanks: [Tank], after: Measurement) {
-  if after.is_repeated[tank] {
-    fail refusal(
-      "tank {tanks[tank].name} had a transfer, so it needs its depths at {after.at}, not 'same'"
-    )
-  }
-}
-
-// Whether there's a ticket for each ticket's line, with its number, time and barrels.
-spec fn has_each_ticket(tickets: [Ticket], lines: [Line]) -> Bool {
-  tickets.map(ticket => Ticket { ..ticket, sale: none })
-    == lines.filter_map(line => ticket_of(line.entry))
-}
-
-spec fn ticket_of(written: Entry) -> Ticket? {
-  :ticket(at, number, _, gross) = written else return none
-  Ticket { number, at, gross, sale: none }
-}
-
-// Whether each sale is on the ticket that it names, and no ticket has any other.
-spec fn has_own_sales(tickets: [Ticket], lines: [Line]) -> Bool {
-  (every line in lines {
-    if line.entry is :sale(number, sale) {
-      any ticket in tickets { ticket.number == number and ticket.sale == sale }
-    }
-  })
-    and every ticket in tickets {
-      if ticket.sale is some(sale) {
-        any line in lines { line.entry == :sale(ticket.number, sale) }
-      }
-    }
-}
-
-fn read_tickets(lines: [Line]) -> List<Ticket> {
-  claim if succeeds {
-    has_each_ticket(result, lines) and has_own_sales(result, lines)
-  }
-
-  claim if succeeds {
-    every ticket in result { ticket.is_within_gross() }
-  }
-
-  // So no ticket has two sales in the book.
-  claim if succeeds {
-    result.count(ticket => ticket.sale is not none)
-      == lines.count(line => line.entry is :sale(_, _))
-  }
-
-  var tickets = List<Ticket>(), positions = Map<Text, Size>()
-  for done, line in lines {
-    invariant tickets == lines[..done].filter_map(each => ticket_of(each.entry))
-    invariant every number, position in positions { tickets.get(position)?.number == number }
-
-    :ticket(at, number, _, gross) = line.entry else continue
-    positions[number] = tickets.size
-    tickets.push(Ticket { number, at, gross, sale: none })
-  }
-
-  var sale_lines = List<Int?>.filled(tickets.size, none)
-  for done, line in lines {
-    invariant has_each_ticket(tickets, lines) and has_own_sales(tickets, lines[..done])
-    invariant sale_lines.size == tickets.size
-      and every at, ticket in tickets { (ticket.sale is none) == (sale_lines[at] is none) }
-    invariant tickets.count(ticket => ticket.sale is not none)
-      == lines[..done].count(each => each.entry is :sale(_, _))
-
-    :sale(number, sale) = line.entry else continue
-    on_line(line.number, () => {
-      position = positions.get(number) else fail refusal("there's no ticket {number}")
-      if sale_lines[position] is some(first) {
-        fail refusal("ticket {number} already has a sale on line {first}")
-      }
-
-      if not sales.is_believable(sale.net, tickets[position].gross) {
-        fail refusal("net is more than 5% above gross")
-      }
-
-      tickets[position].sale = sale
-      sale_lines[position] = line.number
-    })
-  }
-
-  tickets
-}
-
-proof fn tickets_are_the_pickups(lines: [Line], tanks: [Tank], start: Time, end: Time) {
-  require every line in lines { movement_in(line.entry, tanks) returns _ }
-  claim sales.gross_between(lines.filter_map(line => ticket_of(line.entry)), start, end)
-    == ledger.pickups_between(movements_of(lines, tanks), start, end)
-
-  if lines.size > 0 {
-    last = lines.size - 1
-    tickets_are_the_pickups(lines[..last], tanks, start, end)
   }
 }
