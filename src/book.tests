@@ -1,3 +1,5 @@
+import ./tank_table { Reading }
+
 const opening = """
   tank north 10ft=120
   tank south 10ft=240
@@ -145,7 +147,7 @@ test "same needs a reading at the measurement just before" {
     == "4: the tanks were already measured at 2027-01-01T07:00"
 }
 
-test "a tank whose oil was repeated still has to be measured" {
+test "a same tank that has oil can't be left out of the next measurement" {
   expect problem("gauge 2027-01-02T07:00 north=same\ngauge 2027-01-03T07:00 south=0in,0in")
     == "5: tank north has oil at 2027-01-02T07:00, so it must be measured at 2027-01-03T07:00 too"
 }

@@ -1,6 +1,7 @@
 // Predicts when each tank will fill. Where it has a choice it errs early, since an early truck
 // costs less than a spill.
-import ./book { Book, Measurement }
+import ./book { Book }
+import ./book/measurements { Measurement }
 import ./ledger { Interval }
 import ./tank_room { has_room, is_start, room, room_for_flow, room_from }
 import ./trend { Rate, Stretch, faster, gauge_error, short_day }

@@ -2,7 +2,9 @@
 // how a late ticket corrects the past.
 import time { Date }
 import ./balance { Balance, Movement }
-import ./book { Book, Measurement }
+import ./book { Book }
+import ./book/measurements { Measurement }
+import ./book/same
 import ./tank_change { TankChange }
 import ./units { Barrels, Time }
 import ./wells { Run, Well }

@@ -48,15 +48,15 @@ pub proof fn late_ticket_corrects_its_interval(
 
 // In any interval that ends with a tank as `same`, production and the unexplained loss are what
 // they'd be if that tank were empty and nothing had been taken from it, so long as it had the oil
-// that was taken. `book.parse` claims that every book has its repeats.
+// that was taken. `book.parse` claims that every book has each `same` filled in.
 pub proof fn standing_tank_adds_nothing(lease: Book, at: Size, tank: Size) {
-  require book.has_its_repeats(lease.measurements, lease.movements),
+  require same.has_each_same_filled(lease.measurements, lease.movements),
     0 < at < lease.measurements.size
 
   spec earlier = lease.measurements[at - 1]
   spec later = lease.measurements[at]
 
-  require later.is_repeated.get(tank) == true, tank < earlier.oil.size == later.oil.size
+  require later.is_same.get(tank) == true, tank < earlier.oil.size == later.oil.size
   require lease.movements.all(each => each.is_among(later.oil.size))
 
   spec movements = during(lease.movements, earlier.at, later.at)

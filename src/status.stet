@@ -1,6 +1,7 @@
 // What the family needs to know today. Every run ends with it.
 import unicode
-import ./book { Book, Measurement }
+import ./book { Book }
+import ./book/measurements { Measurement }
 import ./decline
 import ./forecast { Outlook }
 import ./ledger { Interval, Period }

@@ -4,7 +4,7 @@
 // A "rise" is always of the liquid, which is the oil and the water together, and is never negative.
 // Every amount here has the tank's pickups and known losses added back.
 import ./balance { Movement }
-import ./book { Measurement }
+import ./book/measurements { Measurement }
 import ./units { Barrels }
 
 pub data TankChange {

@@ -1,6 +1,7 @@
 // How much more a tank can take, going by its last measurement and the entries since.
 import ./balance { Movement }
-import ./book { Book, Measurement }
+import ./book { Book }
+import ./book/measurements { Measurement }
 import ./trend { Rate }
 import ./units { Barrels, Time }
 

@@ -1,8 +1,8 @@
 // The book's pickups, transfers and known losses.
 import ../balance { Movement }
-import ../book { Measurement }
 import ../entry { Entry, refusal }
 import ./lines { Line, on_line }
+import ./measurements { Measurement }
 import ./tanks { Tank, find_tank }
 
 // Whether both tanks of a transfer were really read at the end of its interval, if that has ended.
@@ -10,8 +10,8 @@ pub spec fn is_not_hidden_by_same(movement: Movement, measurements: [Measurement
   :transfer(to) = movement.kind else return true
   every i in 1..measurements.size {
     if measurements[i - 1].at.minutes < movement.at.minutes <= measurements[i].at.minutes {
-      measurements[i].is_repeated.get(movement.tank) == false
-        and measurements[i].is_repeated.get(to) == false
+      measurements[i].is_same.get(movement.tank) == false
+        and measurements[i].is_same.get(to) == false
     }
   }
 }
@@ -155,7 +155,7 @@ fn check_is_measured(tank: Size, tanks: [Tank], measurements: [Measurement]) {
 // If `same` hid either end of a transfer, the oil that moved would count as production, in that
 // interval or when the tank is next read.
 fn check_is_really_read(tank: Size, tanks: [Tank], after: Measurement) {
-  if after.is_repeated[tank] {
+  if after.is_same[tank] {
     fail refusal(
       "tank {tanks[tank].name} had a transfer, so it needs its depths at {after.at}, not 'same'"
     )

@@ -1,0 +1,215 @@
+// The book's measurements, in order of time and checked against each other.
+import ../balance { Movement }
+import ../entry { Entry, Gauge, WrittenReading, refusal }
+import ../tank_table { Reading }
+import ../units { Minutes, Time, Volume, depth_text, hours_text }
+import ../wells { Well }
+import ./lines { Line, on_line }
+import ./same { fill_in_same, has_each_same_filled }
+import ./tanks { Tank, find_tank }
+import ./tested_wells { find_well }
+
+// A tank that was left out has no reading, and holds nothing. One that's `same` has its last real
+// reading, and less oil than that shows if any has been taken since.
+pub data Measurement {
+  at: Time,
+  readings: List<Reading?>,  // for each tank, as are is_same, oil and water
+  is_same: List<Bool>,       // whether the reading was written as `same`
+  oil: List<Volume>,
+  water: List<Volume>,
+  pumped: List<Minutes?>,  // for each well, since the measurement before
+}
+
+// Whether each tank's water is what its own table gives for its reading. So is its oil, or for a
+// tank that's `same`, no more than that.
+pub spec fn follows_tables(measurement: Measurement, tanks: [Tank]) -> Bool {
+  measurement.readings.size == tanks.size
+    and measurement.is_same.size == tanks.size
+    and measurement.oil.size == tanks.size
+    and measurement.water.size == tanks.size
+    and every at, tank in tanks {
+      match measurement.readings[at] {
+        some(reading) => tank.tank_table.contents(reading) is some(held)
+          and held.oil >= measurement.oil[at]
+          and (held.oil == measurement.oil[at] or measurement.is_same[at])
+          and held.water == measurement.water[at]
+        none => measurement.oil[at] == 0 and measurement.water[at] == 0
+      }
+    }
+}
+
+spec fn Measurement.written_reading(self, tank: Int) -> WrittenReading? {
+  if @is_same.get(tank) == true { return :same }
+  reading = try @readings.get(tank)
+  :depths(try reading)
+}
+
+// The measurement as its own line gives it, with nothing filled in for a `same`.
+pub spec fn Measurement.as_written(self) -> Measurement {
+  Measurement {
+    ..self,
+    readings: List.filled_by(@readings.size, at => if @is_same.get(at) == true {
+      none
+    } else {
+      @readings[at]
+    }),
+    oil: List.filled_by(@oil.size, at => if @is_same.get(at) == true {
+      Volume(0)
+    } else {
+      @oil[at]
+    }),
+    water: List.filled_by(@water.size, at => if @is_same.get(at) == true {
+      Volume(0)
+    } else {
+      @water[at]
+    }),
+  }
+}
+
+pub spec fn has_each_gauge(
+  measurements: [Measurement],
+  lines: [Line],
+  tanks: [Tank],
+  wells: [Well],
+) -> Bool {
+  is_permutation(
+    measurements.map(each => each.as_written()),
+    lines.filter_map(line => measurement_of(line.entry, tanks, wells)),
+  )
+}
+
+spec fn measurement_of(written: Entry, tanks: [Tank], wells: [Well]) -> Measurement? {
+  :gauge(gauge) = written else return none
+  some(measure(gauge, tanks, wells)) catch _ { none }
+}
+
+pub fn read_measurements(
+  lines: [Line],
+  tanks: [Tank],
+  wells: [Well],
+  movements: [Movement],
+) -> List<Measurement> {
+  claim if succeeds {
+    every measurement in result { follows_tables(measurement, tanks) }
+  }
+
+  claim if succeeds { has_each_gauge(result, lines, tanks, wells) }
+  claim if succeeds { has_each_same_filled(result, movements) }
+
+  var numbered = List<(Int, Measurement)>()
+  for done, line in lines {
+    // Without these two, the proof takes half a minute.
+    invariant every (_, measurement) in numbered {
+      follows_tables(measurement, tanks) and measurement.as_written() == measurement
+    }
+
+    invariant numbered.map(((_, measurement)) => measurement)
+      == lines[..done].filter_map(each => measurement_of(each.entry, tanks, wells))
+
+    :gauge(gauge) = line.entry else continue
+    numbered.push((line.number, on_line(line.number, () => measure(gauge, tanks, wells))))
+  }
+
+  numbered.sort_by_int(((_, measurement)) => measurement.at.minutes)
+  prove is_permutation(
+    numbered.map(((_, written)) => written),
+    lines.filter_map(line => measurement_of(line.entry, tanks, wells)),
+  )
+
+  measurements = fill_in_same(numbered, tanks, movements)
+  for i in 1..measurements.size {
+    (earlier_line, later_line) = (numbered[i - 1].0, numbered[i].0)
+    earlier = measurements[i - 1]
+    later = measurements[i]
+    on_line(max(earlier_line, later_line), () => check_follows(earlier, later, tanks))
+    on_line(later_line, () => check_hours(earlier, later, wells))
+  }
+
+  measurements
+}
+
+// A tank that's `same` is only marked here, since the line that it repeats may be further down.
+fn measure(gauge: Gauge, tanks: [Tank], wells: [Well]) -> Measurement {
+  claim if succeeds { result.at == gauge.at and follows_tables(result, tanks) }
+  claim if succeeds { result.as_written() == result }
+
+  // Each reading goes to the tank that it names, and each well's hours to that well.
+  claim if succeeds {
+    every name, written in gauge.readings {
+      any at, tank in tanks { tank.name == name and result.written_reading(at) == written }
+    }
+  }
+
+  claim if succeeds {
+    every at, tank in tanks {
+      result.written_reading(at) is none
+        or result.written_reading(at) == gauge.readings.get(tank.name)
+    }
+  }
+
+  claim if succeeds {
+    result.pumped.size == wells.size and every at, well in wells {
+      result.pumped[at] is none or result.pumped[at] == gauge.pumped.get(well.name)
+    }
+  }
+
+  claim if succeeds {
+    every name, minutes in gauge.pumped {
+      any at, well in wells { well.name == name and result.pumped[at] == minutes }
+    }
+  }
+
+  var readings = List<Reading?>.filled(tanks.size, none)
+  var oil = List.filled(tanks.size, Volume(0)), water = List.filled(tanks.size, Volume(0))
+  var is_same = List.filled(tanks.size, false)
+  for name, written in gauge.readings {
+    tank = find_tank(tanks, name)
+    :depths(reading) = written else {
+      is_same[tank] = true
+      continue
+    }
+
+    contents = tanks[tank].tank_table.contents(reading) else fail refusal(
+      "tank {name}'s table ends at {depth_text(tanks[tank].tank_table.top().depth)}"
+    )
+
+    readings[tank] = reading
+    oil[tank] = contents.oil
+    water[tank] = contents.water
+  }
+
+  var pumped = List<Minutes?>.filled(wells.size, none)
+  for name, minutes in gauge.pumped { pumped[find_well(wells, name)] = minutes }
+
+  Measurement { at: gauge.at, readings, is_same, oil, water, pumped }
+}
+
+// A tank joins and leaves the measurements with no oil in it. Otherwise forgetting it once would
+// show its oil as lost, and then as produced.
+fn check_follows(earlier: Measurement, later: Measurement, tanks: [Tank]) {
+  if earlier.at == later.at {
+    fail refusal("the tanks were already measured at {later.at}")
+  }
+
+  for (one, other) in [(earlier, later), (later, earlier)] {
+    for at, tank in tanks {
+      if one.oil[at] > 0 and other.readings[at] is none {
+        fail refusal(
+          "tank {tank.name} has oil at {one.at}, so it must be measured at {other.at} too"
+        )
+      }
+    }
+  }
+}
+
+// The spare hour allows for the night when clocks go back, and for calling 23 hours and a half 24.
+fn check_hours(earlier: Measurement, later: Measurement, wells: [Well]) {
+  elapsed = later.at.minutes - earlier.at.minutes
+  for at, well in wells {
+    if later.pumped[at] is some(minutes) and minutes > elapsed + 60 {
+      fail refusal(
+        "well {well.name} can't pump {hours_text(minutes)} hours in {hours_text(elapsed)}"
+      )
+    }
+  }
+}
