@@ -1,16 +1,17 @@
 // The book's measurements, in order of time and checked against each other.
 import ../balance { Movement }
-import ../entry { Entry, Gauge, WrittenReading, refusal }
-import ../tank_table { Reading }
-import ../units { Minutes, Time, Volume, depth_text, hours_text }
+import ../entry { Entry, refusal }
+import ../tank_table { Contents, Reading }
+import ../units { Minutes, Time, Volume, hours_text }
 import ../wells { Well }
+import ./gauges { WrittenMeasurement, WrittenTank, measure }
 import ./lines { Line, on_line }
 import ./same { fill_in_same, has_each_same_filled }
-import ./tanks { Tank, find_tank }
-import ./tested_wells { find_well }
+import ./tanks { Tank }
 
-// A tank that was left out has no reading, and holds nothing. One that's `same` has its last real
-// reading, and less oil than that shows if any has been taken since.
+// What every tank held, with each `same` filled in. A tank that was left out has no reading, and
+// holds nothing. One that's `same` has its last real reading, and less oil than that shows if any
+// has been taken since.
 pub data Measurement {
   at: Time,
   readings: List<Reading?>,  // for each tank, as are is_same, oil and water
@@ -38,32 +39,17 @@ pub spec fn follows_tables(measurement: Measurement, tanks: [Tank]) -> Bool {
     }
 }
 
-spec fn Measurement.written_reading(self, tank: Int) -> WrittenReading? {
-  if @is_same.get(tank) == true { return :same }
-  reading = try @readings.get(tank)
-  :depths(try reading)
+// What the measurement's line must have said.
+pub spec fn Measurement.as_written(self) -> WrittenMeasurement {
+  tanks = List.filled_by(@readings.size, tank => @written_tank(tank))
+  WrittenMeasurement { at: @at, tanks, pumped: @pumped }
 }
 
-// The measurement as its own line gives it, with nothing filled in for a `same`.
-pub spec fn Measurement.as_written(self) -> Measurement {
-  Measurement {
-    ..self,
-    readings: List.filled_by(@readings.size, at => if @is_same.get(at) == true {
-      none
-    } else {
-      @readings[at]
-    }),
-    oil: List.filled_by(@oil.size, at => if @is_same.get(at) == true {
-      Volume(0)
-    } else {
-      @oil[at]
-    }),
-    water: List.filled_by(@water.size, at => if @is_same.get(at) == true {
-      Volume(0)
-    } else {
-      @water[at]
-    }),
-  }
+spec fn Measurement.written_tank(self, tank: Int) -> WrittenTank {
+  if @is_same.get(tank) == true { return :same }
+  (some(some(reading)), some(oil), some(water)) =
+    (@readings.get(tank), @oil.get(tank), @water.get(tank)) else return :left_out
+  :gauged(reading, Contents { oil, water })
 }
 
 pub spec fn has_each_gauge(
@@ -78,7 +64,7 @@ pub spec fn has_each_gauge(
   )
 }
 
-spec fn measurement_of(written: Entry, tanks: [Tank], wells: [Well]) -> Measurement? {
+spec fn measurement_of(written: Entry, tanks: [Tank], wells: [Well]) -> WrittenMeasurement? {
   :gauge(gauge) = written else return none
   some(measure(gauge, tanks, wells)) catch _ { none }
 }
@@ -96,21 +82,18 @@ pub fn read_measurements(
   claim if succeeds { has_each_gauge(result, lines, tanks, wells) }
   claim if succeeds { has_each_same_filled(result, movements) }
 
-  var numbered = List<(Int, Measurement)>()
+  var numbered = List<(Int, WrittenMeasurement)>()
   for done, line in lines {
     // Without these two, the proof takes half a minute.
-    invariant every (_, measurement) in numbered {
-      follows_tables(measurement, tanks) and measurement.as_written() == measurement
-    }
-
-    invariant numbered.map(((_, measurement)) => measurement)
+    invariant every (_, written) in numbered { written.follows_tables(tanks) }
+    invariant numbered.map(((_, written)) => written)
       == lines[..done].filter_map(each => measurement_of(each.entry, tanks, wells))
 
     :gauge(gauge) = line.entry else continue
     numbered.push((line.number, on_line(line.number, () => measure(gauge, tanks, wells))))
   }
 
-  numbered.sort_by_int(((_, measurement)) => measurement.at.minutes)
+  numbered.sort_by_int(((_, written)) => written.at.minutes)
   prove is_permutation(
     numbered.map(((_, written)) => written),
     lines.filter_map(line => measurement_of(line.entry, tanks, wells)),
@@ -126,62 +109,6 @@ pub fn read_measurements(
   }
 
   measurements
-}
-
-// A tank that's `same` is only marked here, since the line that it repeats may be further down.
-fn measure(gauge: Gauge, tanks: [Tank], wells: [Well]) -> Measurement {
-  claim if succeeds { result.at == gauge.at and follows_tables(result, tanks) }
-  claim if succeeds { result.as_written() == result }
-
-  // Each reading goes to the tank that it names, and each well's hours to that well.
-  claim if succeeds {
-    every name, written in gauge.readings {
-      any at, tank in tanks { tank.name == name and result.written_reading(at) == written }
-    }
-  }
-
-  claim if succeeds {
-    every at, tank in tanks {
-      result.written_reading(at) is none
-        or result.written_reading(at) == gauge.readings.get(tank.name)
-    }
-  }
-
-  claim if succeeds {
-    result.pumped.size == wells.size and every at, well in wells {
-      result.pumped[at] is none or result.pumped[at] == gauge.pumped.get(well.name)
-    }
-  }
-
-  claim if succeeds {
-    every name, minutes in gauge.pumped {
-      any at, well in wells { well.name == name and result.pumped[at] == minutes }
-    }
-  }
-
-  var readings = List<Reading?>.filled(tanks.size, none)
-  var oil = List.filled(tanks.size, Volume(0)), water = List.filled(tanks.size, Volume(0))
-  var is_same = List.filled(tanks.size, false)
-  for name, written in gauge.readings {
-    tank = find_tank(tanks, name)
-    :depths(reading) = written else {
-      is_same[tank] = true
-      continue
-    }
-
-    contents = tanks[tank].tank_table.contents(reading) else fail refusal(
-      "tank {name}'s table ends at {depth_text(tanks[tank].tank_table.top().depth)}"
-    )
-
-    readings[tank] = reading
-    oil[tank] = contents.oil
-    water[tank] = contents.water
-  }
-
-  var pumped = List<Minutes?>.filled(wells.size, none)
-  for name, minutes in gauge.pumped { pumped[find_well(wells, name)] = minutes }
-
-  Measurement { at: gauge.at, readings, is_same, oil, water, pumped }
 }
 
 // A tank joins and leaves the measurements with no oil in it. Otherwise forgetting it once would

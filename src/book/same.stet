@@ -2,7 +2,9 @@
 import ../balance { Movement }
 import ../entry { refusal }
 import ../ledger
-import ../units { Time }
+import ../tank_table { Reading }
+import ../units { Time, Volume }
+import ./gauges { WrittenMeasurement }
 import ./lines { on_line }
 import ./measurements { Measurement, follows_tables }
 import ./tanks { Tank }
@@ -36,14 +38,11 @@ pub spec fn has_each_same_filled(measurements: [Measurement], movements: [Moveme
 
 // Takes the measurements in order of time, each with the number of its line.
 pub fn fill_in_same(
-  numbered: [(Int, Measurement)],
+  numbered: [(Int, WrittenMeasurement)],
   tanks: [Tank],
   movements: [Movement],
 ) -> List<Measurement> {
-  proved require every (_, written) in numbered {
-    follows_tables(written, tanks) and written.as_written() == written
-  }
-
+  proved require every (_, written) in numbered { written.follows_tables(tanks) }
   proved require every i in 1..numbered.size {
     numbered[i - 1].1.at.minutes <= numbered[i].1.at.minutes
   }
@@ -95,35 +94,46 @@ fn by_interval(movements: [Movement], times: [Time]) -> List<List<Movement>> {
 }
 
 fn fill_in(
-  written: Measurement,
+  written: WrittenMeasurement,
   earlier: [Measurement],
   tanks: [Tank],
   since: [Movement],
 ) -> Measurement {
-  proved require follows_tables(written, tanks),
+  proved require written.follows_tables(tanks),
     every each in earlier { follows_tables(each, tanks) }
   claim if succeeds {
-    follows_tables(result, tanks) and result.as_written() == written.as_written()
+    follows_tables(result, tanks) and result.as_written() == written
   }
 
   claim if succeeds and earlier.last() is some(before) { is_filled_in_from(result, before, since) }
 
-  // It's refused just when there's nothing to repeat.
-  claim fails == any at, is_same in written.is_same {
-    is_same and (earlier.last() is not some(before) or before.readings[at] is none)
+  // It's refused just when a tank that's `same` has no reading before.
+  claim fails == any at, tank in written.tanks {
+    tank is :same and (earlier.last() is not some(before) or before.readings[at] is none)
   }
 
-  var filled = written
-  for at, tank in tanks {
-    if not written.is_same[at] { continue }
-    if earlier.last() is not some(before) or before.readings[at] is none {
-      fail refusal("tank {tank.name} has no reading to repeat")
+  var readings = List<Reading?>.filled(tanks.size, none)
+  var oil = List.filled(tanks.size, Volume(0)), water = List.filled(tanks.size, Volume(0))
+  for at, tank in written.tanks {
+    match tank {
+      :left_out => {}
+      :gauged(reading, contents) => {
+        readings[at] = reading
+        oil[at] = contents.oil
+        water[at] = contents.water
+      }
+      :same => {
+        if earlier.last() is not some(before) or before.readings[at] is none {
+          fail refusal("tank {tanks[at].name} has no reading to repeat")
+        }
+
+        readings[at] = before.readings[at]
+        oil[at] = max(before.oil[at] - balance.taken_from(at, since), 0)
+        water[at] = before.water[at]
+      }
     }
-
-    filled.readings[at] = before.readings[at]
-    filled.oil[at] = max(before.oil[at] - balance.taken_from(at, since), 0)
-    filled.water[at] = before.water[at]
   }
 
-  filled
+  is_same = written.tanks.map(tank => tank is :same)
+  Measurement { at: written.at, readings, is_same, oil, water, pumped: written.pumped }
 }
