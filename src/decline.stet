@@ -29,8 +29,10 @@ pub fn warnings(record: [Interval], lease_wells: [Well], now: Time) -> List<Text
 
 // Intervals with a large loss are left out, unless there are so many that it would hide the week.
 fn falling_output(record: [Interval], lease_wells: [Well]) -> List<Text> {
+  in_a_week = trend.latest(record, week).portions.size
+
   // If measurements are days apart, this has to look back further than a week.
-  lately = record.last_items(max(trend.latest(record, week).size, most_missing_tickets + 1))
+  lately = record.last_items(max(in_a_week, most_missing_tickets + 1))
   if lately.count(each => not trend.shows_production(each)) > most_missing_tickets {
     as_recorded = falls(record, lease_wells)
     if not as_recorded.is_empty() { return as_recorded + [losses_caveat] }
@@ -91,16 +93,13 @@ fn falling_lease(recent: Stretch, baseline: Stretch) -> Text? {
 }
 
 fn falling_share(recent: Stretch, baseline: Stretch, well: Size, name: Str) -> Text? {
-  (now, was) = (only_shared(recent), only_shared(baseline))
+  now = recent.filter(each => each.shares is not none)
+  was = baseline.filter(each => each.shares is not none)
   fall = try describe_fall(now, was, each => (each.shares else panic("these are shared"))[well])
   pumps = try average(now, each => each.runs[well].minutes)
   pumped = try average(was, each => each.runs[well].minutes)
   "Well {name}'s share is {fall}. "
     + "It pumps {pumps.daily_hours()} hours a day (was {pumped.daily_hours()})."
-}
-
-fn only_shared(stretch: Stretch) -> Stretch {
-  Stretch { portions: stretch.portions.filter(each => each.interval.shares is not none) }
 }
 
 // Compares with the year's best test as well as the one before, so that a slow slide is noticed.

@@ -73,7 +73,7 @@ pub fn outlooks(lease: Book, last: Measurement, record: [Interval], now: Time) -
 fn last_day_rate(record: [Interval], tank: Size) -> Rate? {
   claim if last_day_rate_of(record, tank) is some(rate) { result == rate }
 
-  if_clear(try trend.rate(trend.latest(record, short_day), each => each.tanks[tank].inflow()))
+  if_clear(try trend.latest(record, short_day).rate(each => each.tanks[tank].inflow()))
 }
 
 // The last hours count by themselves too, since the interval before them may have been long and
@@ -81,8 +81,10 @@ fn last_day_rate(record: [Interval], tank: Size) -> Rate? {
 fn last_hours_rate(record: [Interval], last: Measurement, tank: Size) -> Rate? {
   claim result == last_hours_rate_of(record, last, tank)
 
-  last_hours = record.filter(each => last.at.minutes - each.start.minutes < short_day)
-  if_clear(Rate { barrels: last_hours.sum(each => each.tanks[tank].inflow()), minutes: short_day })
+  last_hours = trend.begun_within(record, short_day, last.at)
+  inflow = last_hours.total(each => each.tanks[tank].inflow())
+  prove inflow.units == last_hours.portions.sum(each => inflow_of(each.interval, tank))
+  if_clear(Rate { barrels: inflow, minutes: short_day })
 }
 
 // A tank that received transfers in more than one of the week's intervals is taken to go on rising
@@ -106,11 +108,15 @@ fn idle_day_rate(last_week: Stretch, tank: Size) -> Rate? {
   if rate.barrels > 0 { rate } else { none }
 }
 
-fn had_no_flow(day: [Interval], tanks: Size) -> Bool {
+fn had_no_flow(day: Stretch, tanks: Size) -> Bool {
+  proved require day.is_uncut()
   claim result == is_without_flow(day, tanks)
 
   for tank in 0..tanks {
-    if day.sum(each => each.tanks[tank].rise_without_transfers) > gauge_error { return false }
+    rise = day.total(each => each.tanks[tank].rise_without_transfers)
+    prove rise.units
+      == day.portions.sum(each => rise_without_transfers_of(each.interval, tank).units)
+    if rise > gauge_error { return false }
   }
 
   true

@@ -71,17 +71,20 @@ spec fn transfers_rate_of(last_week: Stretch, tank: Int) -> Rate? {
 }
 
 // Whether no tank's own liquid rose by over a barrel in these intervals.
-spec fn is_without_flow(day: [Interval], tanks: Int) -> Bool {
+spec fn is_without_flow(day: Stretch, tanks: Int) -> Bool {
   every tank in 0..tanks {
-    day.sum(each => (each.tanks.get(tank)?.rise_without_transfers else 0).units) <= 100
+    day.portions.sum(each => rise_without_transfers_of(each.interval, tank).units) <= 100
   }
+}
+
+spec fn rise_without_transfers_of(interval: Interval, tank: Int) -> Barrels {
+  interval.tanks.get(tank)?.rise_without_transfers else 0
 }
 
 // How fast the tank's own liquid rose in the last week, if it rose at all.
 spec fn idle_day_rate_of(last_week: Stretch, tank: Int) -> Rate? {
-  rise = last_week.portions.sum(
-    each => each.of(each.interval.tanks.get(tank)?.rise_without_transfers else 0).units
-  )
+  rise =
+    last_week.portions.sum(each => each.of(rise_without_transfers_of(each.interval, tank)).units)
   rising_rate(rise, last_week.portions.sum(each => each.minutes))
 }
 

@@ -1,6 +1,6 @@
 // The stretches of the record that rates are taken from.
 import ./ledger { Interval }
-import ./units { Barrels, minutes_per_day }
+import ./units { Barrels, Time, minutes_per_day }
 
 // About how far a careful reading can be off.
 pub const gauge_error: Barrels = 1
@@ -26,49 +26,18 @@ pub fn shows_production(interval: Interval) -> Bool {
   interval.balance.unexplained_loss <= max(interval.balance.production, gauge_error)
 }
 
-pub fn length(record: [Interval]) -> Int { record.sum(each => each.minutes()) }
-
-// The fewest intervals at the end of the record that last this long, or else all of them.
-pub fn latest(record: [Interval], minutes: Int) -> [Interval] {
-  claim if record.last() is some(last) and last.end.minutes - last.start.minutes >= minutes > 0 {
-    result == record[record.size - 1..]
-  }
-
-  claim result.size <= record.size and result == record[record.size - result.size..]
-  claim result.size == record.size
-    or result.sum(each => each.end.minutes - each.start.minutes) >= minutes
-  claim result.is_empty()
-    or result[1..].sum(each => each.end.minutes - each.start.minutes) < minutes
-  claim result.is_empty() == (record.is_empty() or minutes <= 0)
-
-  var first = record.size, covered = 0
-  while first > 0 and covered < minutes {
-    invariant covered == record[first..].sum(each => each.end.minutes - each.start.minutes)
-    invariant first == record.size or covered - record[first].minutes() < minutes
-
-    first -= 1
-    covered += record[first].minutes()
-  }
-
-  record[first..]
-}
-
-// Returns none if there are no intervals.
-pub fn rate(record: [Interval], barrels: fn(Interval) -> Barrels) -> Rate? {
-  if record.is_empty() {
-    none
-  } else {
-    Rate { barrels: record.sum(barrels), minutes: length(record) }
-  }
-}
-
 // So many of an interval's minutes.
 pub data Portion { interval: Interval, minutes: Int }
   where 0 < minutes <= interval.end.minutes - interval.start.minutes
 
+fn Portion.whole(interval: Interval) -> Portion {
+  Portion { interval, minutes: interval.minutes() }
+}
+
 // Its proportion of an amount for the whole interval. That's rounded up, so a forecast errs early.
 pub fn Portion.of(self, amount: Barrels) -> Barrels {
   claim result.units == (amount.units * @minutes).ceil_div(@interval.minutes())
+  claim if @minutes == @interval.minutes() { result == amount }
 
   amount.mul_div(@minutes, @interval.minutes(), :ceiling)
     else panic("a part is no more than the whole")
@@ -88,8 +57,43 @@ pub fn Stretch.rate(self, barrels: fn(Interval) -> Barrels) -> Rate? {
   if @portions.is_empty() { none } else { Rate { barrels: @total(barrels), minutes: @minutes() } }
 }
 
-pub fn whole(record: [Interval]) -> Stretch {
-  Stretch { portions: record.map(interval => Portion { interval, minutes: interval.minutes() }) }
+pub fn Stretch.filter(self, keep: fn(Interval) -> Bool) -> Stretch {
+  Stretch { portions: @portions.filter(each => keep(each.interval)) }
+}
+
+// It's empty if this stretch is.
+pub fn Stretch.last_portion(self) -> Stretch { Stretch { portions: @portions.last_items(1) } }
+
+// The fewest whole intervals at the end of the record that last this long, or else all of them.
+pub fn latest(record: [Interval], minutes: Int) -> Stretch {
+  claim if record.last() is some(last) and last.end.minutes - last.start.minutes >= minutes > 0 {
+    is_all_of(result, record[record.size - 1..])
+  }
+
+  claim result.portions.size <= record.size
+    and is_all_of(result, record[record.size - result.portions.size..])
+  claim result.portions.size == record.size or result.portions.sum(each => each.minutes) >= minutes
+  claim result.portions.is_empty() or result.portions[1..].sum(each => each.minutes) < minutes
+  claim result.portions.is_empty() == (record.is_empty() or minutes <= 0)
+
+  var first = record.size, covered = 0
+  while first > 0 and covered < minutes {
+    invariant covered == record[first..].sum(each => each.end.minutes - each.start.minutes)
+    invariant first == record.size or covered - record[first].minutes() < minutes
+
+    first -= 1
+    covered += record[first].minutes()
+  }
+
+  Stretch { portions: record[first..].map(Portion.whole) }
+}
+
+// The whole intervals that began less than so many minutes before `end`.
+pub fn begun_within(record: [Interval], minutes: Int, end: Time) -> Stretch {
+  claim result.is_uncut()
+
+  recent = record.filter(each => end.minutes - each.start.minutes < minutes)
+  Stretch { portions: recent.map(Portion.whole) }
 }
 
 // The last 7 days of these intervals, or the last interval if that's longer.
@@ -99,7 +103,7 @@ pub fn last_week(record: [Interval]) -> Stretch {
     result.portions == between(record, min(end - 7 * 24 * 60, last.start.minutes), end)
   }
 
-  stretch(record, max(week, length(record.last_items(1))), ago: 0)
+  stretch(record, max(week, record.last()?.minutes() else 0), ago: 0)
 }
 
 // The stretch that lasts this long, and ends `ago` minutes before the intervals do. It's shorter if
@@ -108,7 +112,7 @@ pub fn stretch(record: [Interval], minutes: Int, ago: Int) -> Stretch {
   spec end = (record.last()?.end.minutes else 0) - ago
   claim if ledger.is_unbroken(record) { result.portions == between(record, end - minutes, end) }
 
-  var portions = List<Portion>(), to_come = length(record)
+  var portions = List<Portion>(), to_come = record.sum(each => each.minutes())
   for done, interval in record {
     invariant to_come == record[done..].sum(each => each.end.minutes - each.start.minutes)
     invariant if ledger.is_unbroken(record) {
@@ -123,6 +127,16 @@ pub fn stretch(record: [Interval], minutes: Int, ago: Int) -> Stretch {
   }
 
   Stretch { portions }
+}
+
+pub spec fn Stretch.is_uncut(self) -> Bool {
+  every each in @portions {
+    each.minutes == each.interval.end.minutes - each.interval.start.minutes
+  }
+}
+
+spec fn is_all_of(found: Stretch, intervals: [Interval]) -> Bool {
+  found.is_uncut() and found.portions.map(each => each.interval) == intervals
 }
 
 // What each interval has of the time from `start` to `end`.

@@ -10,14 +10,14 @@ pub fn tank_shares(record: [Interval]) -> List<Rate>? {
   usable = record.filter(interval => trend.shows_production(interval))
   last_week = trend.last_week(usable)
   last_day = trend.latest(usable, short_day)
-  flow = faster(try last_week.rate(liquid_made), try trend.rate(last_day, liquid_made))
+  flow = faster(try last_week.rate(liquid_made), try last_day.rate(liquid_made))
 
   // Tanks are often switched as a truck comes, so a clear flow counts even beside a missing ticket.
   newest = trend.latest(record, short_day)
-  guide = if newest.sum(liquid_made) > gauge_error {
-    trend.whole(newest)
-  } else if last_day.sum(liquid_made) > 0 {
-    trend.whole(last_day)
+  guide = if newest.total(liquid_made) > gauge_error {
+    newest
+  } else if last_day.total(liquid_made) > 0 {
+    last_day
   } else {
     last_week
   }
@@ -25,11 +25,11 @@ pub fn tank_shares(record: [Interval]) -> List<Rate>? {
   // That day may hide a switch, or have had the wells off or a wrong amount on a transfer. So a
   // tank gets no less than in the last interval with a clear flow, or the last without a transfer.
   flowing = trend.latest(record, week).filter(each => liquid_made(each) > gauge_error)
-  without_transfers = flowing.filter(each => not each.has_transfer())
+  latest = flowing.last_portion()
+  surest = flowing.filter(each => not each.has_transfer()).last_portion()
   List.filled_by(record[0].tanks.size, tank => {
-    latest = share_by(trend.whole(flowing.last_items(1)), flow, tank)
-    surest = share_by(trend.whole(without_transfers.last_items(1)), flow, tank)
-    faster(share_by(guide, flow, tank), faster(latest, surest))
+    least = faster(share_by(latest, flow, tank), share_by(surest, flow, tank))
+    faster(share_by(guide, flow, tank), least)
   })
 }
 
