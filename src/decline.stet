@@ -18,7 +18,7 @@ const losses_caveat =
   "Missing tickets or a leak may account for some of that. See the unexplained losses."
 
 // An amount for each minute, as an exact fraction. Rounding could hide a drop of just 20%.
-data Average { amount: i128, minutes: i128 } where minutes > 0
+data PerMinute { numerator: i128, denominator: i128 } where denominator > 0
 
 // A sentence for each thing that's wrong with the output.
 pub fn warnings(record: [Interval], lease_wells: [Well], now: Time) -> List<Text> {
@@ -50,32 +50,37 @@ fn falls(record: [Interval], lease_wells: [Well]) -> List<Text> {
   found.filter_map(warning => warning)
 }
 
-// Only the intervals at the two ends of a stretch can be cut, so `scale` can't grow far.
-fn average(stretch: Stretch, amount: fn(Interval) -> Int) -> Average? {
+// A cut interval gives a fraction of its amount, which `Stretch.total` would round. Here the total
+// is kept exact, as `scaled_total / scale`, where `scale` is the product of the cut intervals'
+// lengths. Only the intervals at the two ends of a stretch can be cut, so that can't grow far.
+fn average(stretch: Stretch, amount: fn(Interval) -> Int) -> PerMinute? {
   if stretch.portions.is_empty() { return none }
-  var sum = i128(0), scale = i128(1)
+  var scaled_total = i128(0), scale = i128(1)
   for portion in stretch.portions {
+    // This adds `inside / whole` of the interval's amount, over a common denominator.
     length = portion.interval.minutes()
     (inside, whole) = if portion.minutes == length { (1, 1) } else { (portion.minutes, length) }
-    sum = sum * whole + scale * inside * amount(portion.interval)
+    scaled_total = scaled_total * whole + scale * inside * amount(portion.interval)
     scale *= whole
   }
 
-  Average { amount: sum, minutes: scale * stretch.minutes() }
+  PerMinute { numerator: scaled_total, denominator: scale * stretch.minutes() }
 }
 
 // Takes the amount as hundredths of a barrel, and rounds halves up.
-fn Average.daily_barrels(self) -> Barrels {
-  Barrels.units(Int((@amount * minutes_per_day + @minutes / 2) / @minutes))
+fn PerMinute.daily_barrels(self) -> Barrels {
+  Barrels.units(Int((@numerator * minutes_per_day + @denominator / 2) / @denominator))
 }
 
 // Takes the amount as minutes of pumping.
-fn Average.daily_hours(self) -> Text { hours_text(Int(@amount * minutes_per_day / @minutes)) }
+fn PerMinute.daily_hours(self) -> Text {
+  hours_text(Int(@numerator * minutes_per_day / @denominator))
+}
 
 // Returns the drop in percent, if it's worth a warning.
-fn drop(was: Average, now: Average) -> Int? {
-  before = was.amount * now.minutes
-  after = now.amount * was.minutes
+fn drop(was: PerMinute, now: PerMinute) -> Int? {
+  before = was.numerator * now.denominator
+  after = now.numerator * was.denominator
   if before <= after { return none }
   percent = (before - after) * 100 / before
   if percent >= warning_drop_percent { Int(percent) } else { none }
@@ -116,8 +121,8 @@ fn weak_test(well: Well, now: Time) -> Text? {
     + "down {percent}% from {best.per_day} on {best.at.date()}."
 }
 
-fn daily(barrels: Barrels) -> Average {
-  Average { amount: barrels.units, minutes: minutes_per_day }
+fn daily(barrels: Barrels) -> PerMinute {
+  PerMinute { numerator: barrels.units, denominator: minutes_per_day }
 }
 
 // Catches a breakdown or a mistyped entry the same day, before it has moved a week's average.
