@@ -1,9 +1,9 @@
 // Acts out two tanks that fill steadily, and checks the forecast against the minute at which each
 // would really be full. All amounts are in hundredths of a barrel.
-import ./book
-import ./forecast { Outlook }
-import ./ledger
-import ./units { Barrels, Time }
+import ../book
+import ../forecast { Outlook }
+import ../ledger
+import ../units { Barrels, Time }
 
 const capacity = 20_000
 

@@ -1,9 +1,9 @@
 // Acts out a tank, south, that gets its oil only by transfers, and checks its forecast against how
 // fast it really rose. All amounts are in hundredths of a barrel.
-import ./book
-import ./forecast { Outlook }
-import ./ledger
-import ./units { Barrels, Time }
+import ../book
+import ../forecast { Outlook }
+import ../ledger
+import ../units { Barrels, Time }
 
 const capacity = 100_000
 

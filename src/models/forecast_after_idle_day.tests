@@ -1,10 +1,10 @@
 // Acts out some days of any flow and then a day of none, on which the tanks are a little misread.
 // All amounts are in hundredths of a barrel.
-import ./book
-import ./forecast
-import ./ledger
-import ./sample_books { morning }
-import ./units { Barrels }
+import ../book
+import ../forecast
+import ../ledger
+import ../sample_books { morning }
+import ../units { Barrels }
 
 const capacity = 200_000
 

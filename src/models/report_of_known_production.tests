@@ -1,9 +1,9 @@
 // Acts out a lease where the truth is known, writes down only what the family would see, and checks
 // that the report finds the truth again. All amounts are in hundredths of a barrel.
 import random
-import ./book
-import ./ledger { Period }
-import ./report
+import ../book
+import ../ledger { Period }
+import ../report
 
 // No two tanks have the same table. c is narrow for its first 100 inches.
 table Tank | rows: Str {

@@ -1,11 +1,11 @@
 // Acts out a tank whose flow changes at each of its unevenly spaced measurements, and checks the
 // rates against a log of what really flowed in each hour. All amounts are in hundredths of a
 // barrel.
-import ./book
-import ./decline
-import ./forecast
-import ./ledger
-import ./units { Barrels, Time, hours_text }
+import ../book
+import ../decline
+import ../forecast
+import ../ledger
+import ../units { Barrels, Time, hours_text }
 
 const capacity = 12_000_000
 const week = 7 * 24

@@ -2,12 +2,12 @@
 // Barrels and dollars are in hundredths, and prices in ten-thousandths.
 import random
 import time { Date, YearMonth }
-import ./book
-import ./ledger { Period }
-import ./report
-import ./statement_text
-import ./status
-import ./units { Time }
+import ../book
+import ../ledger { Period }
+import ../report
+import ../statement_text
+import ../status
+import ../units { Time }
 
 type Amount = Int where 0 <= it <= 20_000
 type Days = Int where 1 <= it <= 70

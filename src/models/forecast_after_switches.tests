@@ -1,9 +1,9 @@
 // Acts out up to a week in which the wells are switched between two tanks, and checks that the
 // forecast finds the one that they last flowed into. All amounts are in hundredths of a barrel.
-import ./book
-import ./forecast
-import ./ledger
-import ./units { Barrels, Time }
+import ../book
+import ../forecast
+import ../ledger
+import ../units { Barrels, Time }
 
 const capacity = 100_000
 const per_hour = 50
