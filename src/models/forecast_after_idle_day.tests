@@ -1,10 +1,7 @@
 // Acts out some days of any flow and then a day of none, on which the tanks are a little misread.
 // All amounts are in hundredths of a barrel.
-import ../book
-import ../forecast
-import ../ledger
 import ../sample_books { morning }
-import ../units { Barrels }
+import ./model_book { Tank, both_tanks, forecast_of, gauge_line, ticket_line, transfer_line }
 
 const capacity = 200_000
 
@@ -20,21 +17,19 @@ type Days = List<Day> where it.size <= 8
 
 data Wobble { depth: Misreading, water: WaterMisreading }
 
-data Tank { name: Text, liquid: Int = 50_000, water: Int = 400, rises: List<Int> = [] }
+data TrueTank { liquid: Int = 50_000, water: Int = 400, rises: List<Int> = [] }
 
-// Each inch is a barrel.
-fn gauge(day: Int, tanks: [Tank]) -> Text {
-  readings =
-    tanks.map(tank => "{tank.name}={Barrels.units(tank.liquid)}in,{Barrels.units(tank.water)}in")
-  "gauge {morning(day)} {readings.join(" ")}\n"
+fn gauge(day: Int, tanks: [TrueTank]) -> Text {
+  oil = tanks.map(tank => tank.liquid - tank.water)
+  gauge_line(morning(day), oil, tanks.map(tank => tank.water))
 }
 
 test "after a day without flow, no tank is forecast more slowly than it rose that week" (
   days: Days,
   wobbles: [Wobble; 2],
 ) {
-  var tanks = [Tank { name: "north" }, Tank { name: "south" }]
-  var lines = "tank north 2000in=2000\ntank south 2000in=2000\n" + gauge(0, tanks)
+  var tanks = [TrueTank {}, TrueTank {}]
+  var lines = both_tanks(capacity) + [gauge(0, tanks)]
   for index, day in days {
     now = morning(index + 1)
     for at, change in [day.north, day.south] {
@@ -43,16 +38,16 @@ test "after a day without flow, no tank is forecast more slowly than it rose tha
       tank.rises.push(max(rise, 0))
       tank.liquid += rise - change.picked_up
       tank.water += change.water else 0
-      lines.add("ticket {now} {tank.name}{index} {tank.name} {Barrels.units(change.picked_up)}\n")
+      lines.push(ticket_line(now, Tank.all[at], change.picked_up))
     }
 
     if day.sent_south is some(moved) {
       tanks[0].liquid -= moved
       tanks[1].liquid += moved
-      lines.add("transfer {now} north south {Barrels.units(moved)}\n")
+      lines.push(transfer_line(now, :north, moved))
     }
 
-    lines.add(gauge(index + 1, tanks))
+    lines.push(gauge(index + 1, tanks))
   }
 
   for at, wobble in wobbles {
@@ -61,9 +56,8 @@ test "after a day without flow, no tank is forecast more slowly than it rose tha
     tanks[at].water += wobble.water
   }
 
-  written = book.parse(lines + gauge(days.size + 1, tanks))
-  last = written.measurements[days.size + 1]
-  found = forecast.outlooks(written, last, ledger.intervals(written), last.at)
+  lines.push(gauge(days.size + 1, tanks))
+  found = forecast_of(lines, morning(days.size + 1))
   for at, tank in tanks {
     week = tank.rises.last_items(7)
     expect week.sum() == 0

@@ -1,14 +1,10 @@
 // Acts out up to a week in which the wells are switched between two tanks, and checks that the
 // forecast finds the one that they last flowed into. All amounts are in hundredths of a barrel.
-import ../book
-import ../forecast
-import ../ledger
-import ../units { Barrels, Time }
+import ../units { Time }
+import ./model_book { Tank, both_tanks, forecast_of, gauge_line, transfer_line }
 
 const capacity = 100_000
 const per_hour = 50
-
-type Tank = north | south
 
 // Three hours' flow is more than a gauge's error.
 type Hours = Int where 3 <= it <= 24
@@ -30,24 +26,21 @@ type Lease {
   oil: List<Int> = [50_000, 50_000],
   made: Int = 0,
   now: Time = Time { minutes: 0 },
-  lines: List<Text> = ["tank north 1000in=1000", "tank south 1000in=1000"],
+  lines: List<Text> = both_tanks(capacity),
 }
 
-// Each inch is a barrel.
 fn Lease.measure_after(edit self, hours: Int, tank: Tank, rise: Int) {
   @now = Time { minutes: @now.minutes + 60 * hours }
   @oil[Int(tank)] += rise
   @made += rise
-  readings = Tank.all.map(each => "{each}={Barrels.units(@oil[Int(each)])}in,0in")
-  @lines.push("gauge {@now} {readings.join(" ")}")
+  @lines.push(gauge_line(@now, @oil, water: [0, 0]))
 }
 
 fn Lease.transfer(edit self, from: Tank, moved: Int, written: Int) {
-  to: Tank = if from == :north { :south } else { :north }
   @oil[Int(from)] -= moved
-  @oil[Int(to)] += moved
+  @oil[Int(from.other())] += moved
   at = Time { minutes: @now.minutes + 1 }
-  @lines.push("transfer {at} {from} {to} {Barrels.units(written)}")
+  @lines.push(transfer_line(at, from, written))
 }
 
 test "the tank that the wells last flowed into is given all of the week's flow" (
@@ -71,9 +64,7 @@ test "the tank that the wells last flowed into is given all of the week's flow" 
     }
   }
 
-  written = book.parse(lease.lines.join("\n"))
-  last = written.measurements[written.measurements.size - 1]
-  found = forecast.outlooks(written, last, ledger.intervals(written), lease.now)
+  found = forecast_of(lease.lines, lease.now)
   expect found[Int(filling)] is :full_in(left)
     and left <= (capacity - lease.oil[Int(filling)]) * lease.now.minutes / lease.made
 }

@@ -1,11 +1,11 @@
 // Acts out a tank whose flow changes at each of its unevenly spaced measurements, and checks the
-// rates against a log of what really flowed in each hour. All amounts are in hundredths of a
-// barrel.
+// forecast and the warnings against a log of what really flowed in each hour. All amounts are in
+// hundredths of a barrel.
 import ../book
 import ../decline
-import ../forecast
 import ../ledger
 import ../units { Barrels, Time, hours_text }
+import ./model_book { forecast_of, gauge_line, tank_line }
 
 const capacity = 12_000_000
 const week = 7 * 24
@@ -30,19 +30,13 @@ type Spells = List<Spell> where 1 <= it.size <= 12
 type Lease {
   flowed: List<Int> = [],  // in each hour
   pumped: List<Int> = [],  // minutes in each hour
-  lines: List<Text> = [
-    "tank south 1000ft={Barrels.units(capacity)}",
-    "well smith",
-    "test 1970-01-01T00:00 smith 9",
-  ],
+  lines: List<Text> = [tank_line(:north, capacity), "well smith", "test 1970-01-01T00:00 smith 9"],
 }
 
 fn Lease.now(self) -> Time { Time { minutes: 60 * @flowed.size } }
 
-// A thousandth of an inch is a hundredth of a barrel.
 fn Lease.write_gauge(edit self, hours: Str = "") {
-  oil = @flowed.sum()
-  @lines.push("gauge {@now()} south={oil / 1000}.{(oil % 1000).zero_pad(3)}in,0in {hours}")
+  @lines.push(gauge_line(@now(), [@flowed.sum()], water: [0]) + " {hours}")
 }
 
 fn lease_after(spells: [Spell]) -> Lease {
@@ -64,10 +58,7 @@ test "a tank fills at the rate of its last interval or its last 7 days, whicheve
   last_week = lease.flowed.last_items(week)
   flow = max(last_week.sum(), spells[spells.size - 1].per_hour * last_week.size)
 
-  written = book.parse(lease.lines.join("\n"))
-  last = written.measurements[spells.size]
-  found = forecast.outlooks(written, last, ledger.intervals(written), lease.now())
-  expect found[0]
+  expect forecast_of(lease.lines, lease.now())[0]
     == if flow == 0 {
       :not_filling
     } else {

@@ -1,13 +1,11 @@
 // Acts out two tanks that fill steadily, and checks the forecast against the minute at which each
 // would really be full. All amounts are in hundredths of a barrel.
-import ../book
 import ../forecast { Outlook }
-import ../ledger
-import ../units { Barrels, Time }
+import ../units { Time }
+import ./model_book { Tank, both_tanks, forecast_of, gauge_line, ticket_line, transfer_line }
 
 const capacity = 20_000
 
-type Tank = north | south
 type Amount = Int where 0 <= it <= capacity
 type Hours = Int where 1 <= it <= 100
 type PerHour = Int where 0 <= it <= 100
@@ -31,7 +29,7 @@ type Lease {
   now: Time = Time { minutes: 0 },
   spells: List<Spell> = [],
   current: Spell = Spell { start: 0, end: 0 },
-  lines: List<Text> = ["tank north 200in=200", "tank south 200in=200"],
+  lines: List<Text> = both_tanks(capacity),
 }
 
 fn Lease.room(self, tank: Tank) -> Int { capacity - @oil[Int(tank)] - @water[Int(tank)] }
@@ -52,15 +50,6 @@ fn Lease.pass_an_hour(edit self) -> Bool {
   true
 }
 
-// Each inch is a barrel.
-fn Lease.write_gauge(edit self) {
-  readings = Tank.all.map(tank => {
-    "{tank}={Barrels.units(capacity - @room(tank))}in,{Barrels.units(@water[Int(tank)])}in"
-  })
-
-  @lines.push("gauge {@now} {readings.join(" ")}")
-}
-
 fn Lease.act(edit self, step: Step) {
   if not @pass_an_hour() { return }
   match step {
@@ -68,20 +57,20 @@ fn Lease.act(edit self, step: Step) {
     :pick_up(tank, wanted) => {
       drawn = min(wanted, @oil[Int(tank)])
       @oil[Int(tank)] -= drawn
-      @lines.push("ticket {@now} {@now.minutes} {tank} {Barrels.units(drawn)}")
+      @lines.push(ticket_line(@now, tank, drawn))
     }
     :transfer_from(from, wanted) => {
-      to: Tank = if from == :north { :south } else { :north }
+      to = from.other()
       drawn = min(wanted, min(@oil[Int(from)], @room(to)))
       @oil[Int(from)] -= drawn
       @oil[Int(to)] += drawn
       @current.rise[Int(from)] -= drawn
       @current.rise[Int(to)] += drawn
       @current.received[Int(to)] = true
-      @lines.push("transfer {@now} {from} {to} {Barrels.units(drawn)}")
+      @lines.push(transfer_line(@now, from, drawn))
     }
     :measure => {
-      @write_gauge()
+      @lines.push(gauge_line(@now, @oil, @water))
       @spells.push(@current)
       @current = Spell { start: @now.minutes, end: @now.minutes }
     }
@@ -114,13 +103,11 @@ fn from_now(found: Outlook) -> Outlook {
 
 fn check_forecast(north: Flow, south: Flow, steps: [Step]) {
   var lease = Lease { flows: [north, south] }
-  lease.write_gauge()
+  lease.lines.push(gauge_line(lease.now, lease.oil, lease.water))
   lease.act(:measure)
   for step in steps {
     lease.act(step)
-    written = book.parse(lease.lines.reversed().join("\n"))
-    last = written.measurements[written.measurements.size - 1]
-    found = forecast.outlooks(written, last, ledger.intervals(written), lease.now)
+    found = forecast_of(lease.lines.reversed(), lease.now)
     expect found.map(from_now).reversed() == Tank.all.map(tank => lease.truth(tank))
   }
 }

@@ -1,9 +1,7 @@
 // Acts out a tank, south, that gets its oil only by transfers, and checks its forecast against how
 // fast it really rose. All amounts are in hundredths of a barrel.
-import ../book
-import ../forecast { Outlook }
-import ../ledger
-import ../units { Barrels, Time }
+import ../units { Time }
+import ./model_book { both_tanks, decimal, forecast_of, gauge_line, ticket_line, transfer_line }
 
 const capacity = 100_000
 
@@ -41,14 +39,10 @@ type Lease {
   water: Int = 0,
   now: Time = Time { minutes: 0 },
   rises: List<Rise> = [],
-  lines: List<Text> = ["tank north 1000in=1000", "tank south 1000in=1000"],
+  lines: List<Text> = both_tanks(capacity),
 }
 
-// Each inch is a barrel.
-fn Lease.write_gauge(edit self) {
-  south = "{Barrels.units(@south + @water)}in,{Barrels.units(@water)}in"
-  @lines.push("gauge {@now} north={Barrels.units(@north)}in,0in south={south}")
-}
+fn Lease.write_gauge(edit self) { @lines.push(gauge_line(@now, [@north, @south], [0, @water])) }
 
 fn Lease.draw(edit self, wanted: Int) -> Int {
   drawn = min(wanted, @south)
@@ -65,21 +59,21 @@ fn Lease.act(edit self, spell: Spell) {
     @south += transfer.moved
     rise += transfer.moved
     at = Time { minutes: @now.minutes - ago }
-    @lines.push("transfer {at} north south {Barrels.units(transfer.written)}")
+    @lines.push(transfer_line(at, :north, transfer.written))
   }
 
   if spell.sent_back is some(transfer) {
     moved = @draw(transfer.moved)
     @north += moved
     rise -= moved
-    @lines.push("transfer {@now} south north {Barrels.units(transfer.written)}")
+    @lines.push(transfer_line(@now, :south, transfer.written))
   }
 
   picked_up = @draw(spell.picked_up)
   spilled = @draw(spell.spilled)
   rise -= @draw(spell.stolen else 0)
-  @lines.push("ticket {@now} {@now.minutes} south {Barrels.units(picked_up)}")
-  @lines.push("loss {@now} south {Barrels.units(spilled)}")
+  @lines.push(ticket_line(@now, :south, picked_up))
+  @lines.push("loss {@now} south {decimal(spilled)}")
   @write_gauge()
   @rises.push(Rise {
     end: @now.minutes,
@@ -107,10 +101,7 @@ fn Lease.truth(self) -> Int? {
 }
 
 fn Lease.forecast(self) -> Int? {
-  written = book.parse(@lines.join("\n"))
-  last = written.measurements[written.measurements.size - 1]
-  found = forecast.outlooks(written, last, ledger.intervals(written), @now)
-  if found[1] is :full_in(left) { left } else { none }
+  if forecast_of(@lines, @now)[1] is :full_in(left) { left } else { none }
 }
 
 test "a tank that transfers keep filling doesn't run over before its forecast" (spells: Spells) {

@@ -4,6 +4,7 @@ import random
 import ../book
 import ../ledger { Period }
 import ../report
+import ./model_book { decimal, inches }
 
 // No two tanks have the same table. c is narrow for its first 100 inches.
 table Tank | rows: Str {
@@ -71,8 +72,6 @@ type Lease {
   well_rows: List<Text> = [],
 }
 
-fn decimal(hundredths: Int) -> Text { "{hundredths / 100}.{(hundredths % 100).zero_pad(2)}" }
-
 fn Tank.depth_of(self, amount: Int) -> Text {
   thousandths = match self {
     :a => amount * 2
@@ -82,7 +81,7 @@ fn Tank.depth_of(self, amount: Int) -> Text {
     :reserve => amount * 5
   }
 
-  "{thousandths / 1000}.{(thousandths % 1000).zero_pad(3)}in"
+  inches(thousandths)
 }
 
 fn Lease.now(self) -> Text {

@@ -8,6 +8,7 @@ import ../report
 import ../statement_text
 import ../status
 import ../units { Time }
+import ./model_book { decimal }
 
 type Amount = Int where 0 <= it <= 20_000
 type Days = Int where 1 <= it <= 70
@@ -56,8 +57,6 @@ type Lease {
   sale_lines: List<Text> = [],
   months: List<Truth> = [],
 }
-
-fn decimal(hundredths: Int) -> Text { "{hundredths / 100}.{(hundredths % 100).zero_pad(2)}" }
 
 fn Settlement.price_text(self) -> Text { "{@price / 10_000}.{(@price % 10_000).zero_pad(4)}" }
 
