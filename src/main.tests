@@ -34,6 +34,12 @@ fn failure(exit_code: u8, message: Str) -> CommandResult {
   CommandResult { exit_code, stderr: "tankbook: {message}\n" }
 }
 
+// Many books here are dated in the future, so that the clock has no part in their status.
+fn future_caution(latest: Str) -> Text {
+  "An entry is dated {latest}, which is in the future. "
+    + "Don't rely on these figures until it or the clock is corrected."
+}
+
 test "the report has a row for each interval, and a total" with scenarios {
   with_book(sample, () => {
     expect output("report").starts_with("""
@@ -257,10 +263,8 @@ test "an entry that only explains a loss shows what it corrected" with scenarios
 test "a measurement with a mistyped year doesn't quietly stand in for the latest one"
     with scenarios {
   with_book(sample + "gauge 2028-02-28T19:00 north=1ft2in,4in south=4ft8in,2.5in\n", () => {
-    expect output("gauge north=1ft2in,4in south=9ft11in,2.5in").contains(
-      "An entry is dated 2028-02-28T19:00, which is in the future. "
-        + "Don't rely on these figures until it or the clock is corrected.\n"
-    )
+    expect output("gauge north=1ft2in,4in south=9ft11in,2.5in")
+      .contains(future_caution("2028-02-28T19:00") + "\n")
   })
 }
 
@@ -391,7 +395,7 @@ test "a loss that's larger than its tank is refused" with scenarios {
       A loss counts in one interval. For a leak of several days, enter each interval's part separately.
       Corrected 2026-01-04T07:00 to 2999-01-05T07:00: produced 0.00 (was 0.00), unexplained loss 0.00 (was 180.00).
 
-      An entry is dated 2999-01-05T07:00, which is in the future. Don't rely on these figures until it or the clock is corrected.
+      {future_caution("2999-01-05T07:00")}
 
       Measured 2999-01-05T07:00
       Tank  Depth    Oil  Water    Room  Full
@@ -463,7 +467,7 @@ const sold = """
 
 const sold_status = """
 
-  An entry is dated 2999-03-01T12:00, which is in the future. Don't rely on these figures until it or the clock is corrected.
+  {future_caution("2999-03-01T12:00")}
 
   Measured 2999-03-01T07:00
   Tank   Depth          Oil  Water      Room  Full
@@ -637,7 +641,7 @@ test "a month that wasn't measured on the first runs on into the next" with scen
     """
   ending = """
 
-    An entry is dated 2999-02-10T07:00, which is in the future. Don't rely on these figures until it or the clock is corrected.
+    {future_caution("2999-02-10T07:00")}
 
     Measured 2999-02-10T07:00
     Tank  Depth        Oil  Water      Room  Full
@@ -699,7 +703,7 @@ test "the report, the statement and the status use the depths that same repeats"
     """
   ending = """
 
-    An entry is dated 2999-01-04T07:00, which is in the future. Don't rely on these figures until it or the clock is corrected.
+    {future_caution("2999-01-04T07:00")}
 
     Measured 2999-01-04T07:00
     Tank   Depth         Oil  Water      Room  Full
@@ -733,7 +737,7 @@ test "same is saved as typed, and follows a forgotten measurement" with scenario
       From 2026-01-04T07:00 to 2026-01-06T07:00: produced 20.00, unexplained loss 0.00.
       From 2026-01-06T07:00 to 2999-01-05T07:00: produced 30.00, unexplained loss 1.00.
 
-      An entry is dated 2999-01-05T07:00, which is in the future. Don't rely on these figures until it or the clock is corrected.
+      {future_caution("2999-01-05T07:00")}
 
       Measured 2999-01-05T07:00
       Tank   Depth        Oil  Water      Room  Full
@@ -751,7 +755,7 @@ test "same is saved as typed, and follows a forgotten measurement" with scenario
       From 2026-01-05T07:00 to 2026-01-06T07:00: produced 10.00, unexplained loss 0.00.
       Corrected 2026-01-06T07:00 to 2999-01-05T07:00: produced 30.00 (was 30.00), unexplained loss 0.00 (was 1.00).
 
-      An entry is dated 2999-01-05T07:00, which is in the future. Don't rely on these figures until it or the clock is corrected.
+      {future_caution("2999-01-05T07:00")}
 
       Measured 2999-01-05T07:00
       Tank   Depth        Oil  Water      Room  Full
@@ -837,7 +841,7 @@ test "a late ticket from a same tank corrects each interval up to its next readi
       Corrected 2026-01-02T07:00 to 2026-01-03T07:00: produced 12.00 (was 12.00), unexplained loss 0.00 (was 0.00).
       Corrected 2026-01-03T07:00 to 2999-01-04T07:00: produced 12.00 (was 12.00), unexplained loss 0.00 (was 160.00).
 
-      An entry is dated 2999-01-04T07:00, which is in the future. Don't rely on these figures until it or the clock is corrected.
+      {future_caution("2999-01-04T07:00")}
 
       Measured 2999-01-04T07:00
       Tank   Depth         Oil  Water      Room  Full
@@ -873,7 +877,7 @@ test "a same tank loses what was taken from it, and only an excess is production
       2999-01-04T07:00   130.00     12.00       0.00        0.50         0.00   141.50
       Total              316.00     37.50     211.50        0.50         0.00   141.50
 
-      An entry is dated 2999-01-04T07:00, which is in the future. Don't rely on these figures until it or the clock is corrected.
+      {future_caution("2999-01-04T07:00")}
 
       Measured 2999-01-04T07:00
       Tank   Depth         Oil  Water      Room  Full
@@ -898,7 +902,7 @@ test "an idle month before the last week doesn't cancel the truck" with scenario
     """
   with_book(written, () => {
     expect output("status") == """
-      An entry is dated 2999-02-07T07:00, which is in the future. Don't rely on these figures until it or the clock is corrected.
+      {future_caution("2999-02-07T07:00")}
 
       Measured 2999-02-07T07:00
       Tank   Depth           Oil  Water  Room  Full
@@ -925,7 +929,7 @@ test "measuring a minute early doesn't hide falling output" with scenarios {
     """
   with_book(written, () => {
     expect output("status") == """
-      An entry is dated 2999-02-05T06:59, which is in the future. Don't rely on these figures until it or the clock is corrected.
+      {future_caution("2999-02-05T06:59")}
 
       Measured 2999-02-05T06:59
       Tank   Depth         Oil  Water      Room  Full
@@ -949,7 +953,7 @@ test "a long last interval is compared with just the 28 days before it" with sce
     """
   with_book(written, () => {
     expect output("status") == """
-      An entry is dated 2999-02-24T07:00, which is in the future. Don't rely on these figures until it or the clock is corrected.
+      {future_caution("2999-02-24T07:00")}
 
       Measured 2999-02-24T07:00
       Tank   Depth         Oil  Water      Room  Full
@@ -974,7 +978,7 @@ test "a wobble in another tank's water line doesn't cancel the truck" with scena
     """
   with_book(written, () => {
     expect output("status") == """
-      An entry is dated 2999-01-08T07:00, which is in the future. Don't rely on these figures until it or the clock is corrected.
+      {future_caution("2999-01-08T07:00")}
 
       Measured 2999-01-08T07:00
       Tank   Depth           Oil  Water      Room  Full
@@ -1001,7 +1005,7 @@ test "a wobble in another tank's depth doesn't hide a slow flow" with scenarios 
     """
   with_book(written, () => {
     expect output("status") == """
-      An entry is dated 2999-01-08T07:00, which is in the future. Don't rely on these figures until it or the clock is corrected.
+      {future_caution("2999-01-08T07:00")}
 
       Measured 2999-01-08T07:00
       Tank   Depth          Oil  Water      Room  Full
@@ -1027,7 +1031,7 @@ test "a small loss doesn't silence the warning of a breakdown" with scenarios {
     """
   with_book(written, () => {
     expect output("status") == """
-      An entry is dated 2999-01-07T07:00, which is in the future. Don't rely on these figures until it or the clock is corrected.
+      {future_caution("2999-01-07T07:00")}
 
       Measured 2999-01-07T07:00
       Tank   Depth         Oil  Water      Room  Full
@@ -1061,7 +1065,7 @@ test "a first measurement gives no rate, but a full tank calls for a truck" with
     """
   with_book(written.replace("\n", "\r\n"), () => {
     expect output("status") == """
-      An entry is dated 2999-01-01T07:00, which is in the future. Don't rely on these figures until it or the clock is corrected.
+      {future_caution("2999-01-01T07:00")}
 
       Measured 2999-01-01T07:00
       Tank   Depth       Oil  Water   Room  Full
@@ -1092,7 +1096,7 @@ test "a report of one date in another book names an error in a transfer" with sc
       2999-01-03T07:00   204.50     10.00       0.00        0.00         0.00   214.50
       Total              204.50     10.00       0.00        0.00         0.00   214.50
 
-      An entry is dated 2999-01-04T07:00, which is in the future. Don't rely on these figures until it or the clock is corrected.
+      {future_caution("2999-01-04T07:00")}
 
       Measured 2999-01-04T07:00
       Tank   Depth        Oil  Water      Room  Full
@@ -1121,7 +1125,7 @@ test "falling output is found in the week before a missing ticket" with scenario
     """
   with_book(written, () => {
     expect output("status") == """
-      An entry is dated 2999-02-12T07:00, which is in the future. Don't rely on these figures until it or the clock is corrected.
+      {future_caution("2999-02-12T07:00")}
 
       Measured 2999-02-12T07:00
       Tank  Depth         Oil  Water      Room  Full
@@ -1149,7 +1153,7 @@ test "three large losses in a row are reported as a fall, with a caveat" with sc
     """
   with_book(written, () => {
     expect output("status") == """
-      An entry is dated 2999-02-19T07:00, which is in the future. Don't rely on these figures until it or the clock is corrected.
+      {future_caution("2999-02-19T07:00")}
 
       Measured 2999-02-19T07:00
       Tank  Depth        Oil  Water      Room  Full
@@ -1177,7 +1181,7 @@ test "a tank's own rise counts even in an interval with another tank's missing t
     """
   with_book(written, () => {
     expect output("status") == """
-      An entry is dated 2999-01-03T07:00, which is in the future. Don't rely on these figures until it or the clock is corrected.
+      {future_caution("2999-01-03T07:00")}
 
       Measured 2999-01-03T07:00
       Tank   Depth         Oil  Water      Room  Full
@@ -1204,7 +1208,7 @@ test "a day that's far above the tests is pointed out, and so is a well with no 
     """
   with_book(written, () => {
     expect output("") == """
-      An entry is dated 2999-01-02T07:00, which is in the future. Don't rely on these figures until it or the clock is corrected.
+      {future_caution("2999-01-02T07:00")}
 
       Measured 2999-01-02T07:00
       Tank  Depth         Oil  Water      Room  Full
