@@ -64,7 +64,7 @@ test "days that lose no more than a gauge's error count as days without output" 
     == ["Output is down 100%, from 10.00 to 0.00 barrels a day."]
 }
 
-test "a small well may be a barrel off its test" {
+test "a small well that's a barrel off its test gets no warning" {
   small_well = "well smith\ntest {morning(0)} smith 1\n"
   expect warned(daily_book([0], small_well)).is_empty()
 }
@@ -106,13 +106,13 @@ test "a deep fall that has lasted a week is reported, whatever another tank lose
   }
 }
 
-test "the third large loss in a week is no longer taken for a missing ticket" {
+test "the third large loss in a week isn't taken for a missing ticket" {
   expect warned(daily_book(days(28, 10) + [-20, 10, 10, -20, 10, 10, -20]))[0]
     == "Output is down 42%, from 10.00 to 5.71 barrels a day."
   expect warned(daily_book(days(28, 10) + [-20, 10, 10, -20, 10, 10, 10, -20]), 36).is_empty()
 }
 
-test "nor is the third in a row, if the tanks are measured once a week" {
+test "with weekly measurements, a third large loss in a row isn't taken for a missing ticket" {
   weeks = each(2, 3)
   var lines = daily_lines(days(28, 10), _ => "")
   for count in 1..=weeks {

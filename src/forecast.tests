@@ -89,7 +89,7 @@ test "a clear rise gives a forecast, even if the rest of the record shows no flo
   expect days_left(book.parse(idle_before), 2) == "never 8.0"
 }
 
-test "the faster of the last day and the last week is used" {
+test "the flow is the last day's or the last week's, whichever is faster" {
   expect days_left(daily_book(days(6, 0) + [10]), 7) == "89.0"
   expect days_left(daily_book(days(6, 7) + [0]), 7) == "143.0"
 }
@@ -103,7 +103,7 @@ test "a measurement that's dated in the future gives a tank no more time" {
   expect after("gauge {morning(2)} north=90in,0in south=100in,0in", -400) == "1.0 0.0"
 }
 
-test "the week is seven days, and the day is the last one without a missing ticket" {
+test "the flow's week is seven days, and its day is the last one without a missing ticket" {
   expect days_left(daily_book(days(7, 20) + days(6, 7) + [0]), 14) == "119.7"
   expect days_left(daily_book(days(6, 1) + [10, -50]), 8) == "93.4"
 }
@@ -220,7 +220,7 @@ test "an idle month counts only for its part of the last week" {
     == :full_in(28 * 60)
 }
 
-test "so it does for a tank that transfers fill" {
+test "a tank's rise by transfers counts just the part of an idle month that's in the last week" {
   expect first_tank_outlook("""
     tank south 180in=180
     tank north 180in=180
@@ -234,7 +234,7 @@ test "so it does for a tank that transfers fill" {
     == :full_in(28 * 60)
 }
 
-test "the week reaches back past a day with a missing ticket" {
+test "the flow's week reaches back past a day with a missing ticket" {
   expect days_left(daily_book([50, 14] + days(5, 7) + [-99, 0]), 9) == "128.6"
 }
 

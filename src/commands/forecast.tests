@@ -142,7 +142,8 @@ test "a missing ticket doesn't cancel a tank's rise by transfers" with scenarios
   ])
 }
 
-test "a transfer doesn't count if its interval ended seven days before the last" with scenarios {
+test "the forecast leaves out a transfer whose interval ended 7 days before the last"
+    with scenarios {
   written = """
     tank a 15ft=18000
     tank b 15ft=18000
@@ -159,7 +160,7 @@ test "a transfer doesn't count if its interval ended seven days before the last"
   ])
 }
 
-test "a transfer counts if its interval ended six days before the last" with scenarios {
+test "the forecast counts a transfer whose interval ended 6 days before the last" with scenarios {
   written = """
     tank a 15ft=18000
     tank b 15ft=18000

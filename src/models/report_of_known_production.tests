@@ -217,14 +217,14 @@ test "the report finds what really happened, in whatever order it was entered" (
   check_report(steps, seed)
 }
 
-test "the report is still true if tanks that changed only by tickets and spills are written as same" (
+test "the report is true when tanks that changed only by tickets and spills are written as same" (
   steps: Steps,
   seed: u64,
 ) {
   check_report(steps, seed, writes_same: true)
 }
 
-test "a theft shows on a day when both sets of tanks had a transfer" {
+test "a theft shows on a day when the working tanks and the spare ones each had a transfer" {
   check_report(
     [:transfer(:a, :b, 900, 1000), :transfer_spare(:spare, :reserve, 500, 400), :steal(:spare, 80)],
     0,
