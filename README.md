@@ -1,10 +1,13 @@
 # Family Oil Tank Book
 
-`tankbook` turns daily tank measurements and buyers' pickup tickets into a running production record. It shares the
-oil among the wells, and ends every run with the unexplained losses, any fall in output and the days until each tank
-fills. It also records what the buyers pay, and prints a monthly statement of what each well earned.
+`tankbook` is a terminal command for a family that runs a few oil wells. You enter the depths that you measure in the
+tanks each day, and the tickets that buyers leave when they pick up oil. It works out how much oil was produced, and
+shares that among the wells. Every run ends with the status, which gives the days until each tank fills, any oil that's
+missing and any fall in output. It also records what the buyers pay, and prints a monthly statement of what each well
+earned.
 
-Build it with `stet build`, and copy tmp/main to a folder on your PATH as `tankbook`.
+Build it with `stet build`, and copy tmp/main to a folder on your PATH as `tankbook`. The examples below make up one
+book, so run them in order, starting in an empty folder.
 
 ## Setting up
 
@@ -33,7 +36,12 @@ Leave out `--at` to mean now.
     tankbook loss south 0.5 --at 2027-01-06T10:30 --note "hose spill"
     tankbook gauge north=3ft1-1/4in,4in south=11ft1-1/2in,3.25in --at 2027-01-07T07:00
 
-That evening, `tankbook` by itself prints this. The days count from the time of the run.
+Run the command by itself to see the status.
+
+    tankbook
+
+At nine on the evening of January 7, it prints the lines below. The forecast counts from the time of the run, so if you
+try this later, south has less time left or may be full now, and the first line may add the measurement's age.
 
     Measured 2027-01-07T07:00
     Tank   Depth         Oil  Water    Room  Full
@@ -50,7 +58,7 @@ of the pickup, and that interval is corrected.
     tankbook ticket 4471 north 160.68 --at 2027-01-05T14:30 --note Plains
     tankbook report --from 2027-01-01 --to 2027-01-31
 
-The report begins:
+The report has a row for each interval, which is the time from one measurement to the next. The status follows it.
 
     Barrels of oil since 2027-01-04T07:00
     Measured          Opening  Produced  Picked up  Known loss  Unexplained  Closing
@@ -66,40 +74,6 @@ The report begins:
     2027-01-07T07:00   5.96   3.98   2.48      0.00
     Total             18.01  12.01   6.03      0.00
     Hours pumped       72.0   72.0   58.0
-
-## A tank that's just standing
-
-Write `same` for a tank that you didn't read because nothing went in, and nothing left but pickups and known losses.
-
-    tankbook gauge north=same south=12ft,3.25in
-
-That gives the tank the water of the measurement just before in time, which may itself say `same`, and that
-measurement's oil less the pickups and known losses since. The oil never goes below 0, and anything that was taken beyond
-it counts as production. The status shows the depth as "not read" while the oil differs from the last real reading.
-
-`same` is refused if there's no measurement before, or if that one left the tank out. Any or all of the tanks may be
-`same`. The word is in small letters, and stands for the whole reading.
-
-The line is saved with the word, so the book shows which days you really read the tape, and you can write it there by
-hand too. If you correct the earlier reading, or enter a forgotten measurement in between, each `same` after it follows.
-A late ticket or loss also corrects the later intervals, up to the tank's next real reading.
-
-**A leak in a standing tank won't show until the tank is really read again.** All of it then counts in the interval that
-ends with that reading. If the wells flowed into the tank in that interval, or it had a transfer, the leak may show only
-as lower production, so read it just before either. You can enter the leak as a known loss on the days of `same`.
-
-**Read the tape after oil goes in, or after a transfer.** `same` is refused for a tank that had a transfer since the
-measurement before, because the oil that moved would count as production. A late transfer is refused too, until you
-replace that `same` with the tank's depths.
-
-## Known losses
-
-**A loss counts in the one interval that it's dated in.** For a leak of several days, enter each interval's part
-separately, with an `--at` in that interval. The program reminds you of this whenever it saves a loss. If a tank leaked
-3 barrels on each of three days, one loss of 9 would add 6 to production, and leave 6 unexplained.
-
-A loss that's larger than its tank is refused, as a pickup is. So is a book that already has one, until you correct the
-line that's named.
 
 ## Sales
 
@@ -117,7 +91,11 @@ changes no barrels anywhere, since the book counts the gross barrels on the tick
 
 ## The monthly statement
 
-`tankbook statement 2027-01` prints this, and then the usual status.
+Ask for a statement by its year and month.
+
+    tankbook statement 2027-01
+
+That prints these tables, and then the usual status.
 
     Statement for 2027-01: 2027-01-04T07:00 to 2027-01-07T07:00
     Unfinished: tickets since the last measurement aren't counted.
@@ -154,6 +132,40 @@ A ticket with no sale has dashes, and is counted as "Unsettled". The table of we
 Each split rounds down to hundredths, and gives those left over, one each, to the largest remainders, with the earlier
 row first on a tie. Statements are worked out afresh each time. So a late sale corrects its pickup's month, and a late
 ticket or test corrects the stocks that are carried on to later months too.
+
+## A tank that's just standing
+
+Write `same` for a tank that you didn't read because nothing went in, and nothing left but pickups and known losses.
+
+    tankbook gauge north=same south=11ft7in,3.25in --at 2027-01-07T19:00
+
+That gives the tank the water of the measurement just before in time, which may itself say `same`, and that
+measurement's oil less the pickups and known losses since. The oil never goes below 0, and anything that was taken beyond
+it counts as production. The status shows the depth as "not read" while the oil differs from the last real reading.
+
+`same` is refused if there's no measurement before, or if that one left the tank out. Any or all of the tanks may be
+`same`. The word is in small letters, and stands for the whole reading.
+
+The line is saved with the word, so the book shows which days you really read the tape, and you can write it there by
+hand too. If you correct the earlier reading, or enter a forgotten measurement in between, each `same` after it follows.
+A late ticket or loss also corrects the later intervals, up to the tank's next real reading.
+
+**A leak in a standing tank won't show until the tank is really read again.** All of it then counts in the interval that
+ends with that reading. If the wells flowed into the tank in that interval, or it had a transfer, the leak may show only
+as lower production, so read it just before either. You can enter the leak as a known loss on the days of `same`.
+
+**Read the tape after oil goes in, or after a transfer.** `same` is refused for a tank that had a transfer since the
+measurement before, because the oil that moved would count as production. A late transfer is refused too, until you
+replace that `same` with the tank's depths.
+
+## Known losses
+
+**A loss counts in the one interval that it's dated in.** For a leak of several days, enter each interval's part
+separately, with an `--at` in that interval. The program reminds you of this whenever it saves a loss. If a tank leaked
+3 barrels on each of three days, one loss of 9 would add 6 to production, and leave 6 unexplained.
+
+A loss that's larger than its tank is refused, as a pickup is. So is a book that already has one, until you correct the
+line that's named.
 
 ## The forecast
 
