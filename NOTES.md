@@ -6,7 +6,7 @@
    a barrel.
 2. Moving oil between tanks never counts as production, and doesn't lower it either when no oil went missing.
 3. A pickup counts once, in the interval in which it happened, however late its ticket arrives.
-4. Bottom water never counts as oil.
+4. Bottom water never counts as oil. For water that's on a ticket, see "Limits" in README.md.
 5. The wells' shares add up to what was produced. Each follows that well's own latest test and hours, and a well that
    didn't pump gets none.
 6. Oil that's missing from one tank isn't hidden by what the wells put into another, unless transfers joined those
@@ -32,14 +32,14 @@
 
 Entries
 - Times are the local clock's, to the minute, with no zone. A command refuses a time in the future.
-- What happens in the same minute as a measurement counts as before it.
 - A pickup, transfer or loss needs a measurement before it. After the last one, it changes only the room and the
   forecast until the next.
 - A measurement covers all the tanks at once. A tank can join or be left out only while it has no oil, and nothing can
   be moved from or to it in an interval that lacks either of its readings.
 - A forgotten measurement, ticket or loss that changes what a `same` holds prints a "Corrected" line for each interval
   whose stocks changed, even if its production and loss didn't.
-- A ticket number is used once, whoever the buyer. For a load from two tanks, enter 4471-a and 4471-b.
+- A ticket number is used once, whoever the buyer. For a load from two tanks, enter 4471-a and 4471-b, which take a
+  sale each.
 - A ticket's barrels are gross: all that left the tank. If net barrels are entered, the buyer's deductions show as small
   losses.
 - A second pickup, transfer or loss with the same time, tanks and barrels is refused, as is a reading above the top of
@@ -61,14 +61,10 @@ The record
 - A transfer that nobody entered shows as an unexplained loss and as production, until it's entered.
 - Every shortfall is an unexplained loss, however small. A leak that's slower than the flow into the same tank can't be
   seen, and shows as lower production.
-- Drained water needs no entry.
-- An interval is shared by the latest tests made by its end. A well takes no part before its first test, and a test of
-  0 retires it.
 - A well with no test and no hours is idle, so the tested wells are credited with any oil that it made.
 
 Sales and statements
 - A sale has no date of its own, and counts in its pickup's month. It can be entered before that pickup is measured.
-- A load that was entered as two tickets takes two sales.
 - A sale's net is read as any other barrels are. Its net and its price may be 0.
 - Ticket numbers and buyers are shown and sorted in small letters, as text, so ticket 10 comes before ticket 9 if
   they have the same time.
@@ -86,8 +82,8 @@ Warnings
 - A well is weak if its latest test is 20% or more below its previous one, or the best in the year before. That's
   reported for 90 days.
 - The last interval is pointed out if it made under half or over double what the tests and hours suggest, and is off
-  by more than a barrel. If it's skipped for its loss, it's pointed out only if its production plus its unexplained loss is
-  that far under.
+  by more than a barrel. If it's skipped for its loss, it's pointed out only if its production plus its unexplained loss
+  is that far under.
 
 The forecast
 - The forecast counts oil and rising water, at the last day's rate or the last week's, whichever is faster. It assumes

@@ -209,6 +209,22 @@ run checks the whole book, and names a line that's wrong.
 The exit code is 1 if an entry was refused, 2 for a wrong command line or a book that can't be read or written, and 3
 if the output was lost. Warnings don't change it. NOTES.md has the finer rules, such as when a warning is given.
 
+## Limits
+
+- **A test counts for the whole interval that it's dated in.** So measure the tanks just before a well's first test, or
+  before the test of 0 that retires it, and date the test at least a minute later. A retired well gets no oil, but it
+  still gains "Hours pumped" in the report unless you give it 0 `--hours`.
+- **Bottom water that leaves with a load, and is on its ticket, counts as production.** If you can, drain the water
+  before the truck loads. Drained water needs no entry.
+- **A slow, steady decline isn't reported without a new test,** since the last week is compared only with the four
+  before it. Test each well every few months.
+- **A pickup in the same minute as a measurement counts before it,** as any other entry does. If you measured before
+  loading, date the ticket at least a minute later.
+- **A forgotten measurement needs its own `--hours`.** Without them, each tested well is taken to have pumped for all of
+  its interval. If the next measurement has hours, first correct those in the book to cover just the time that's left.
+- **A last line that's cut short is taken as it stands, if it can still be read.** A ticket for 160.68 barrels that's
+  cut to 16 counts as 16. Look at the last line after you copy or edit the book.
+
 ## What's proved, and what's tested
 
 The proofs start once the book's lines have been read, and end before the figures are printed.
