@@ -227,9 +227,20 @@ if the output was lost. Warnings don't change it. NOTES.md has the finer rules, 
 
 ## What's proved, and what's tested
 
-The proofs start once the book's lines have been read, and end before the figures are printed.
+A rule that's proved has been shown to hold for every possible book. One that's only tested has held in all the books
+that were tried.
 
-Proved of the record:
+The bookkeeping is proved. The barrels balance to the hundredth, a transfer that you enter never counts as production,
+and a late ticket counts once, when its oil was picked up. The wells' barrels and dollars add up to the lease's.
+
+The forecast is partly proved. Its date is right for the rate that it goes by, but that rate is a guess from the last
+few days, so keep an eye on a tank that's nearly full. The warnings about output are only tested, and so are reading
+what you type and printing the figures. No proof can tell that a tape was misread or that an entry is missing.
+
+The lists below say just how far each proof goes. They all start once the book's lines have been read, and end before
+the figures are printed.
+
+### Proved of the record
 
 - Each ticket, transfer and loss goes into the record once, with its own time, tanks and barrels. Each reading, well
   test and number of hours goes to the tank or well that it names.
@@ -258,17 +269,17 @@ Proved of the record:
 - What's saved begins with all the text that was in the book. It ends with the new entry's line, and can be read as a
   book.
 
-Proved of the forecast:
+### Proved of the forecast
 
 - A tank's room is what its last measurement and the entries since then leave, where no entry does more than empty it.
   So it's never more than the tank holds above its water.
 - At the rate that's chosen for a tank, its forecast is never later than it would run over, and early by no more than a
   minute and a hundredth of a barrel. A tank with no room is full now, with or without a rate, and a forecast of three
   days or less calls for a truck.
-- A tank that rose by over a barrel in the last day doesn't run over before its forecast, if it keeps on like that. The
+- A tank that gained over a barrel in the last day doesn't run over before its forecast, if it keeps on like that. The
   last day is the last interval, if that took 20 hours or more. Otherwise it's the intervals that began in the last 20
-  hours, with their rise spread over 20 hours. The rise allows for tickets, losses and transfers as they were entered.
-  Finding the water's part of it is only tested.
+  hours, with their gain spread over 20 hours. The gain is any new oil, allowing for tickets, losses and transfers as
+  they were entered, plus any new water. Finding the water's part of it is only tested.
 - A tank that transfers keep filling, as "The forecast" describes, doesn't run over before its forecast if it goes on
   at that week's average measured rise. That rule makes no forecast later, and changes no other tank's.
 - After a day without flow, no tank runs over before its forecast if it goes on as its own liquid rose that week. That
@@ -278,7 +289,7 @@ Proved of the forecast:
 
 **For any other tank, the choice of a rate is only tested, and "not filling" can be wrong.** "The forecast" lists where.
 
-Proved of sales and statements:
+### Proved of sales and statements
 
 - Each sale goes to the ticket that it names. No ticket has two, and no net is more than 5% above its gross. A sale's
   dollars are net times price, to the nearest cent with halves up.
@@ -293,13 +304,16 @@ Proved of sales and statements:
   hundredths is only tested.
 - A statement's tickets, buyers and wells add up to the same barrels and cents, and each buyer has just its own tickets.
 
-Only tested:
+### Only tested
 
-- Reading the command line and the entries, accepting the good ones, and refusing other bad or repeated ones.
-- Finding which date and month a time falls in, and which intervals a report's dates cover.
-- The printed tables and their order, naming the tank that's short, and the warnings about output and dates.
-- That a sale changes no forecast.
-- Saving through crashes, power cuts and runs at the same time.
+- The command line and the entries are read correctly, good entries are accepted, and other bad or repeated ones are
+  refused.
+- Each time falls in the right date and month, and a report's dates cover the right intervals.
+- The tables are printed correctly and in order, the tank that's short is named, and the warnings about output and dates
+  are given when they should be.
+- A sale changes no forecast.
+- An entry is saved whole or not at all, through crashes, power cuts and runs at the same time.
+- The examples on this page run as shown.
 
 The tests also compare the report, with each well's barrels, with a simulated lease whose true production is known, with
 and without `same`, and every figure of a statement with a plain model of its rules. A report and a statement are run on
@@ -307,5 +321,5 @@ fifty years of entries. The forecast is compared with simulated tanks that fill 
 that have switches of tanks, idle wells, misread tapes and wrong amounts on transfers. With unevenly spaced measurements,
 the forecast and the warnings of falling output are compared with a log of each hour's flow.
 
-Checked on every run: measurements are in order of time, and in a total each interval opens with the stock that the
-one before closed with.
+Every run also checks that the measurements are in order of time, and that in a total each interval opens with the stock
+that the one before closed with.
