@@ -16,11 +16,11 @@ pub type Outlook = full_in(minutes: Int) | not_filling | unknown
 
 // How fast a tank fills by each of the forecast's rules, or none if the rule doesn't apply to it.
 data Rates {
-  share_of_flow: Rate?,
-  last_day: Rate?,
-  last_hours: Rate?,
-  by_transfers: Rate?,
-  after_idle_day: Rate?,
+  share_of_flow: Rate?,   // its part of what the wells have been making
+  last_day: Rate?,        // its inflow in the last day
+  last_hours: Rate?,      // its inflow in the intervals that began in the last 20 hours
+  by_transfers: Rate?,    // its week's rise with transfers, if those keep filling it
+  after_idle_day: Rate?,  // its week's rise without transfers, if the last day had no flow
 }
 
 pub fn outlooks(lease: Book, last: Measurement, record: [Interval], now: Time) -> List<Outlook> {

@@ -21,6 +21,7 @@ spec fn lasts(
 }
 
 // Whether a tank that fills at this rate is forecast to be full before it runs over, or else now.
+// One that has no rate, or isn't filling, can't run over.
 spec fn is_in_time(
   found: Outlook,
   rate: Rate?,
